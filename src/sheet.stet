@@ -1,0 +1,111 @@
+// Reads an inspection list from a CSV table with a row for each flaw and a column for each print.
+import csv
+import printf
+import unicode
+import ./inspection { Finding, Flaw, Inspection }
+
+// The flaw's name and its scene come before the prints.
+const leading_columns = 2
+
+pub type Mistake =
+  | not_csv(csv.ParseError)
+  | bad_header
+  | unnamed_print(column: Size)
+  | repeated_print(name: Text)
+  | no_flaws
+  | wrong_length(line: Size, cells: Size, expected: Size)
+  | unnamed_flaw(line: Size)
+  | bad_finding(line: Size, print: Text, cell: Text)
+
+pub fn Mistake.message(self) -> Text {
+  match self {
+    :not_csv(reason) => "{reason}"
+    :bad_header => "the first row has to be flaw, scene and then the name of each print"
+    :unnamed_print(column) => "the print in column {column} has no name"
+    :repeated_print(name) => "two prints are called {name}"
+    :no_flaws => "no flaws are listed"
+    :wrong_length(line, cells, expected) =>
+      "line {line} has {cells.with_noun("cell", "cells")}, but the first row has {expected}"
+    :unnamed_flaw(line) => "line {line} needs both a flaw and a scene"
+    :bad_finding(line, print, cell) =>
+      "line {line}: {print} has \"{cell}\", which isn't physical, copied, absent or missing"
+  }
+}
+
+data Row { line: Size, cells: List<Text> }
+
+pub fn parse(text: Str) -> Inspection {
+  rows = read_rows(text) catch e { fail Mistake.not_csv(e) }
+  header = rows.first() else fail Mistake.bad_header
+  prints = print_names(header.cells)
+  if rows.size == 1 { fail Mistake.no_flaws }
+
+  var scenes = List<Text>(), scene_ids = Map<Text, Size>(), flaws = List<Flaw>()
+  for row in rows[1..] {
+    if row.cells.size != header.cells.size {
+      fail Mistake.wrong_length(row.line, row.cells.size, header.cells.size)
+    }
+
+    (name, scene_name) = (row.cells[0], row.cells[1])
+    if name.is_empty() or scene_name.is_empty() { fail Mistake.unnamed_flaw(row.line) }
+
+    scene = scene_ids.get_or_insert(unicode.name_key(scene_name), scenes.size)
+    if scene == scenes.size { scenes.push(scene_name) }
+    flaws.push(Flaw { name, scene, findings: findings_in(row, prints) })
+  }
+
+  Inspection { prints, scenes, flaws }
+}
+
+// Leaves out rows with nothing in them, which a spreadsheet writes as a line of separators.
+fn read_rows(text: Str) -> List<Row> {
+  var reader = csv.reader(text, csv.guess_separator(text)), rows = List<Row>()
+  while reader.next() {
+    cells = reader.row.map(cell => tidy(cell))
+    if cells.any(cell => not cell.is_empty()) { rows.push(Row { line: reader.line, cells }) }
+  }
+
+  rows
+}
+
+// Makes a cell one line that's safe to show on a terminal.
+fn tidy(cell: Str) -> Text {
+  printf.replace_control_chars(unicode.words(cell).list().join(" "))
+}
+
+fn print_names(header: [Text]) -> List<Text> {
+  if header.size <= leading_columns
+      or not header[0].equals_no_case_ascii("flaw")
+      or not header[1].equals_no_case_ascii("scene") {
+    fail Mistake.bad_header
+  }
+
+  var seen = Set<Text>()
+  for column in leading_columns..header.size {
+    name = header[column]
+    if name.is_empty() { fail Mistake.unnamed_print(column + 1) }
+    if not seen.add(unicode.name_key(name)) { fail Mistake.repeated_print(name) }
+  }
+
+  copy header[leading_columns..]
+}
+
+fn findings_in(row: Row, prints: [Text]) -> List<Finding> {
+  var findings = List<Finding>()
+  for print, cell in row.cells[leading_columns..] {
+    finding =
+      finding_named(cell.lower_ascii()) else fail Mistake.bad_finding(row.line, prints[print], cell)
+    findings.push(finding)
+  }
+
+  findings
+}
+
+// An empty cell is refused, since it could mean either absent or missing.
+table finding_named(word: Str) -> Finding? {
+  "physical" or "p" => :physical
+  "copied" or "c"   => :copied
+  "absent" or "a"   => :absent
+  "missing" or "m"  => :missing
+  else              => none
+}
