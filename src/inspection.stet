@@ -13,6 +13,54 @@ pub type Finding =
 
 pub data Flaw { name: Text, scene: SceneId, findings: List<Finding> }
 
-pub data Inspection { prints: List<Text>, scenes: List<Text>, flaws: List<Flaw> }
-  where prints.size > 0
-    and flaws.all(flaw => flaw.findings.size == prints.size and flaw.scene < scenes.size)
+// Whether a print with this finding can't have inherited the flaw. Where the damage is physical it
+// began on that reel, so it wasn't inherited.
+pub table Finding.rules_out_inheriting(self) -> Bool {
+  :absent or :physical => true
+  :copied or :missing  => false
+}
+
+// Whether this flaw shows that `lower` wasn't made from `upper`. A physical flaw of `upper` shows
+// nothing, since the reel may have been damaged after the copy was made.
+pub fn Flaw.forbids(self, lower: PrintId, upper: PrintId) -> Bool {
+  @findings[upper] is :copied and @findings[lower].rules_out_inheriting()
+}
+
+pub fn Flaw.prints_with(self, wanted: Finding) -> List<PrintId> {
+  var prints = List<PrintId>()
+  for print, finding in @findings {
+    if finding == wanted { prints.push(print) }
+  }
+
+  prints
+}
+
+pub type Inspection {
+  pub readonly prints: List<Text>,
+  pub readonly scenes: List<Text>,
+  pub readonly flaws: List<Flaw>,
+  // The answers of `may_descend`, which the search for a tree asks for many times over.
+  descents: List<List<Bool>>,
+}
+
+pub fn Inspection.new(
+  take prints: List<Text>,
+  take scenes: List<Text>,
+  take flaws: List<Flaw>,
+) -> Inspection {
+  require prints.size > 0
+  require flaws.all(flaw => flaw.findings.size == prints.size and flaw.scene < scenes.size)
+
+  descents = List.filled_by(prints.size, lower => {
+    List.filled_by(prints.size, upper => not flaws.any(flaw => flaw.forbids(lower, upper)))
+  })
+
+  Inspection { prints, scenes, flaws, descents }
+}
+
+// Whether `lower` could have been made from `upper`, directly or through other prints.
+pub fn Inspection.may_descend(self, lower: PrintId, upper: PrintId) -> Bool {
+  @descents[lower][upper]
+}
+
+pub fn Inspection.print_ids(self) -> List<PrintId> { List.filled_by(@prints.size, print => print) }

@@ -54,7 +54,7 @@ pub fn parse(text: Str) -> Inspection {
     flaws.push(Flaw { name, scene, findings: findings_in(row, prints) })
   }
 
-  Inspection { prints, scenes, flaws }
+  Inspection.new(prints, scenes, flaws)
 }
 
 // Leaves out rows with nothing in them, which a spreadsheet writes as a line of separators.

@@ -1,0 +1,71 @@
+// Inspection lists for the tests, and a short way to write a tree.
+import random
+import ./grouping { Node }
+import ./inspection { Finding, Flaw, Inspection }
+import ./sheet
+
+// Each word is a flaw, with a letter for its finding in prints A, B, C and so on. A slash starts a
+// new scene. The flaws are called f1, f2 and so on, and the scenes s1, s2 and so on.
+pub fn list_of(words: Str) -> Inspection {
+  print_count = (words.words().first() else panic("there's a flaw")).size
+  var text = "flaw,scene", count = 0
+  for name in "ABCDEFGHIJ"[..print_count].chars { text.add(",{name}") }
+  for scene, flaws in words.split('/').list() {
+    for word in flaws.words() {
+      count += 1
+      text.add("\nf{count},s{scene + 1}")
+      for letter in word.chars { text.add(",{letter}") }
+    }
+  }
+
+  sheet.parse(text) catch e { panic("{e.message()}") }
+}
+
+// Writes a tree as in "?(A B(C))", where ? is a lost source.
+pub fn outline(inspection: Inspection, nodes: [Node]) -> Text {
+  var trees = List<Text>(), at = 0
+  while at < nodes.size {
+    node = nodes[at]
+    name = if node.print is some(print) { inspection.prints[print] } else { "?" }
+    below = outline(inspection, nodes[at + 1..at + 1 + node.descendants])
+    trees.push(if below.is_empty() { name } else { "{name}({below})" })
+    at += 1 + node.descendants
+  }
+
+  trees.join(" ")
+}
+
+// Acts out a history in which reels are copied and scratched in any order. Then some reels are
+// lost, and some footage from the rest.
+pub fn true_history(seed: u64) -> Inspection {
+  var rng = random.new(seed), reels: List<List<Finding>> = [[]]
+  for _ in 0..rng.between(1, 40) {
+    chosen = rng.below(reels.size)
+    if rng.chance(0.35) {
+      reels.push(reels[chosen].map(finding => if finding is :absent { :absent } else { :copied }))
+    } else {
+      for reel in 0..reels.size {
+        reels[reel].push(if reel == chosen { :physical } else { :absent })
+      }
+    }
+  }
+
+  rng.shuffle(edit reels)
+  reels.truncate(rng.between(1, reels.size))
+  decay = 0.15 * F64(rng.below(4))
+  for edit reel in reels {
+    for edit finding in reel {
+      if rng.chance(decay) { finding = :missing }
+    }
+  }
+
+  inspection_of(reels)
+}
+
+fn inspection_of(reels: [List<Finding>]) -> Inspection {
+  flaws = List.filled_by(reels[0].size, flaw => {
+    Flaw { name: "f{flaw + 1}", scene: flaw % 3, findings: reels.map(reel => reel[flaw]) }
+  })
+
+  Inspection.new(List.filled_by(reels.size, print => "P{print + 1}"), ["s1", "s2", "s3"], flaws)
+}

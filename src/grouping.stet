@@ -1,0 +1,120 @@
+// Finds a tree in which every clue began once and was passed to all later copies.
+//
+// It works from the top down. A flaw that no print of a group lacks can have begun at the head of
+// that group, so it's settled there. The flaws that are left tie the prints into smaller groups,
+// which are the branches. If a group can't be taken apart, no tree explains all of the clues.
+import graph
+import ./clues { Clue }
+import ./inspection { Inspection, PrintId }
+
+// A surviving print, or a lost source if `print` is none. A tree is a list of these, in which each
+// is followed at once by its descendants. A surviving print's copies come in the order in which
+// they were made, as far as its physical flaws tell.
+pub data Node { print: PrintId?, descendants: Size }
+
+// Some prints, and the positions of their clues that aren't settled yet.
+data Group { prints: List<PrintId>, open: List<Size> }
+
+data Fork { head: PrintId?, branches: List<Group> }
+
+pub fn arrange(inspection: Inspection, clues: [Clue]) -> List<Node>? {
+  everything = Group { prints: inspection.print_ids(), open: List.filled_by(clues.size, at => at) }
+  grow(inspection, clues, everything)
+}
+
+fn grow(inspection: Inspection, clues: [Clue], group: Group) -> List<Node>? {
+  fork = try find_fork(inspection, clues, group)
+  var below = List<Node>()
+  for branch in fork.branches { below.append(try grow(inspection, clues, branch)) }
+  [Node { print: fork.head, descendants: below.size }] + below
+}
+
+// The order of the three tries matters. A print heads a group only if its physical flaws tie that
+// group together, and a lost source with one copy is supposed only if that copy can't be the head.
+fn find_fork(inspection: Inspection, clues: [Clue], group: Group) -> Fork? {
+  open = group.open.filter(at => not suits_lost_head(clues[at], group))
+  parts = split(clues, group.prints, open)
+  if parts.size > 1 { return Fork { head: none, branches: parts } }
+
+  for print in group.prints {
+    if branches_under(inspection, clues, group, print) is some(branches) {
+      return Fork { head: print, branches }
+    }
+  }
+
+  if open.size < group.open.size { Fork { head: none, branches: parts } } else { none }
+}
+
+fn suits_lost_head(clue: Clue, group: Group) -> Bool {
+  clue.holder is none and clue.is_lacked_by_none(group.prints)
+}
+
+// Returns the copies of `head`, earliest first, or none if it can't head the group. A reel gathers
+// damage between one copy and the next, so each round settles the next of its flaws, and lets go
+// of the copies that were made before any more.
+fn branches_under(
+  inspection: Inspection,
+  clues: [Clue],
+  group: Group,
+  head: PrintId,
+) -> List<Group>? {
+  if not group.prints.all(print => inspection.may_descend(print, head)) { return none }
+  if group.open.any(at => clues[at].findings[head] is :copied) { return none }
+
+  var branches = List<Group>(), later = group
+  while later.prints.size > 1 {
+    open = later.open.filter(at => {
+      not (clues[at].may_begin_on(head) and clues[at].is_lacked_by_none(later.prints))
+    })
+
+    if open.size == later.open.size { return none }
+
+    var parts = split(clues, later.prints, open)
+    own = parts.find_where(part => part.prints.has(head)) else panic("every print is in a part")
+    later = parts.remove(own)
+    if later.prints.size == 1 and sole_late_copy(clues, parts, head) is some(at) {
+      later = parts.remove(at)
+      later.prints.push(head)
+    }
+
+    branches.append(parts)
+  }
+
+  branches
+}
+
+// Finds the one part whose own flaws all lie in footage that `head` is missing. They may have been
+// physical there, so they're no reason to suppose a lost source in between. If there are several
+// such parts, nothing says which was made from `head` itself.
+fn sole_late_copy(clues: [Clue], parts: [Group], head: PrintId) -> Size? {
+  var found = List<Size>()
+  for position, part in parts {
+    own = part.open.filter(at => suits_lost_head(clues[at], part))
+    if own.size > 0 and own.all(at => clues[at].may_begin_on(head)) { found.push(position) }
+  }
+
+  if found.size == 1 { found[0] } else { none }
+}
+
+// Separates the prints into the smallest groups that keep each open clue's bearers together.
+fn split(clues: [Clue], prints: [PrintId], open: [Size]) -> List<Group> {
+  var tied = graph.UnionFind.new()
+  for at in open {
+    for bearer in clues[at].bearers { _ = tied.union(clues[at].bearers[0], bearer) }
+  }
+
+  var parts = List<Group>(), positions = Map<Int, Size>()
+  for print in prints {
+    position = positions.get_or_insert(tied.find(print), parts.size)
+    if position == parts.size { parts.push(Group { prints: [], open: [] }) }
+    parts[position].prints.push(print)
+  }
+
+  for at in open {
+    position =
+      positions.get(tied.find(clues[at].bearers[0])) else panic("a bearer is in its clue's group")
+    parts[position].open.push(at)
+  }
+
+  parts
+}
