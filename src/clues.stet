@@ -1,4 +1,5 @@
 // The flaws that say something about descent, in the form that the search for a tree needs.
+import bitset { BitSet }
 import ./inspection { Finding, Flaw, Inspection, PrintId }
 
 pub data Clue {
@@ -19,12 +20,59 @@ pub fn Clue.may_begin_on(self, print: PrintId) -> Bool {
 }
 
 pub fn gather(inspection: Inspection) -> List<Clue> {
-  inspection.flaws.filter_map(flaw => clue_from(flaw))
+  inspection.flaws.filter_map(flaw => clue_from(inspection, flaw))
 }
 
 // A flaw is no clue if nobody copied it, or if it's said to be physical on two reels.
-fn clue_from(flaw: Flaw) -> Clue? {
-  (holders, carriers) = (flaw.prints_with(:physical), flaw.prints_with(:copied))
-  if carriers.is_empty() or holders.size > 1 { return none }
-  Clue { findings: flaw.findings, holder: holders.first(), bearers: holders + carriers }
+fn clue_from(inspection: Inspection, flaw: Flaw) -> Clue? {
+  holders = flaw.prints_with(:physical)
+  if holders.size > 1 { return none }
+
+  // A print that can't be below the holder is left out, so that the other copies still can be.
+  var findings = flaw.findings, carriers = List<PrintId>()
+  for print in flaw.prints_with(:copied) {
+    if holders.all(holder => inspection.may_descend(print, holder)) {
+      carriers.push(print)
+    } else {
+      findings[print] = :missing
+    }
+  }
+
+  if carriers.is_empty() { return none }
+  Clue { findings, holder: holders.first(), bearers: holders + carriers }
+}
+
+// Puts the clues that deserve most trust first, and keeps the list's order among equals.
+pub fn by_trust(clues: [Clue]) -> List<Clue> {
+  spreads = clues.map(clue => spread_of(clue))
+  doubts = spreads.map(spread => doubt(spread, spreads))
+  order = List.filled_by(clues.size, at => at).sorted_by(at => doubts[at])
+  order.map(at => clues[at])
+}
+
+data Spread { bearers: BitSet, lackers: BitSet }
+
+fn spread_of(clue: Clue) -> Spread {
+  var lackers = BitSet.new()
+  for print, finding in clue.findings {
+    if finding is :absent { lackers.add(print) }
+  }
+
+  Spread { bearers: BitSet.of(clue.bearers), lackers }
+}
+
+// How many clues clash with this one for each that agrees with it, counting itself. Two clash if
+// they're seen together, and each is also seen without the other.
+fn doubt(spread: Spread, everyone: [Spread]) -> F64 {
+  var clashing = 0, agreeing = 0
+  for other in everyone {
+    if not spread.bearers.has_any(other.bearers) { continue }
+    match (spread.bearers.has_any(other.lackers), other.bearers.has_any(spread.lackers)) {
+      (true, true) => clashing += 1
+      (false, false) => agreeing += 1
+      else => {}
+    }
+  }
+
+  F64(clashing) / F64(agreeing)
 }

@@ -35,9 +35,24 @@ pub fn outline(inspection: Inspection, nodes: [Node]) -> Text {
   trees.join(" ")
 }
 
+pub fn true_history(seed: u64) -> Inspection { inspection_of(surviving_reels(seed)) }
+
+// A real history in which anything from a few findings to all of them were written down wrongly.
+pub fn misread_history(seed: u64) -> Inspection {
+  var rng = random.new(seed), reels = surviving_reels(rng.next())
+  carelessness = [0.02, 0.05, 0.2, 1.0][rng.below(4)]
+  for edit reel in reels {
+    for edit finding in reel {
+      if rng.chance(carelessness) { finding = Finding.all[rng.below(Finding.all.size)] }
+    }
+  }
+
+  inspection_of(reels)
+}
+
 // Acts out a history in which reels are copied and scratched in any order. Then some reels are
 // lost, and some footage from the rest.
-pub fn true_history(seed: u64) -> Inspection {
+fn surviving_reels(seed: u64) -> List<List<Finding>> {
   var rng = random.new(seed), reels: List<List<Finding>> = [[]]
   for _ in 0..rng.between(1, 40) {
     chosen = rng.below(reels.size)
@@ -59,7 +74,7 @@ pub fn true_history(seed: u64) -> Inspection {
     }
   }
 
-  inspection_of(reels)
+  reels
 }
 
 fn inspection_of(reels: [List<Finding>]) -> Inspection {

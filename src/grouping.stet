@@ -4,7 +4,7 @@
 // that group, so it's settled there. The flaws that are left tie the prints into smaller groups,
 // which are the branches. If a group can't be taken apart, no tree explains all of the clues.
 import graph
-import ./clues { Clue }
+import ./clues { Clue, by_trust, gather }
 import ./inspection { Inspection, PrintId }
 
 // A surviving print, or a lost source if `print` is none. A tree is a list of these, in which each
@@ -17,7 +17,32 @@ data Group { prints: List<PrintId>, open: List<Size> }
 
 data Fork { head: PrintId?, branches: List<Group> }
 
-pub fn arrange(inspection: Inspection, clues: [Clue]) -> List<Node>? {
+// Returns a tree that explains every clue if there is one. Otherwise it takes the clues in order of
+// trust, and passes over each that conflicts with those already taken.
+pub fn likely_tree(inspection: Inspection) -> List<Node> {
+  clues = gather(inspection)
+  if arrange(inspection, clues) is some(tree) { return tree }
+
+  var kept = List<Clue>()
+  keep_compatible(inspection, by_trust(clues), edit kept)
+  arrange(inspection, kept) else panic("the clues that were kept have a tree")
+}
+
+// Trying half at a time has the same result as one at a time, and is much quicker when most fit.
+fn keep_compatible(inspection: Inspection, candidates: [Clue], edit kept: List<Clue>) {
+  before = kept.size
+  kept.extend(candidates)
+  if arrange(inspection, kept) is not none { return }
+
+  kept.truncate(before)
+  if candidates.size > 1 {
+    half = candidates.size / 2
+    keep_compatible(inspection, candidates[..half], edit kept)
+    keep_compatible(inspection, candidates[half..], edit kept)
+  }
+}
+
+fn arrange(inspection: Inspection, clues: [Clue]) -> List<Node>? {
   everything = Group { prints: inspection.print_ids(), open: List.filled_by(clues.size, at => at) }
   grow(inspection, clues, everything)
 }

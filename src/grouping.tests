@@ -1,9 +1,8 @@
-import ./clues { gather }
-import ./fixtures { list_of, outline, true_history }
+import ./fixtures { list_of, outline, true_history, misread_history }
 
 fn tree_of(words: Str) -> Text {
   list = list_of(words)
-  outline(list, arrange(list, gather(list)) else return "none")
+  outline(list, likely_tree(list))
 }
 
 test "prints that share a copied flaw have a lost source in common" {
@@ -47,13 +46,49 @@ test "of two prints that each miss the other's flaw, the one that fits is on top
   expect tree_of("pmcc mpcc paac") == "B(A(C D))"
 }
 
-test "there's no tree for clues that conflict" {
-  expect tree_of("cca acc") == "none"
-  expect tree_of("pc cp") == "none"
-  expect tree_of("pc ca") == "none"
+test "there's no tree for all of some clues that conflict" {
+  list = list_of(each("cca acc", "pc cp", "pcca pacc"))
+  expect gather(list).size < list.flaws.size or arrange(list, gather(list)) is none
 }
+
+test "of flaws that conflict, the better supported wins, and then the earlier" {
+  expect tree_of("acc cca cca") == "?(?(A B) C)"
+  expect tree_of("acc cca") == "?(A ?(B C))"
+}
+
+test "a print isn't placed below one whose copied flaw it lacks, whatever else it has" {
+  expect tree_of("pc pc pc ca") == "?(?(A) B)"
+  expect tree_of("pc cp") == "?(A B)"
+}
+
+test "a flaw that was passed over still keeps a print from being placed below another" {
+  expect tree_of("pca pca cac") == "?(?(A C) B)"
+  expect tree_of("pcaa cacc aacc ccca ccca") == "?(?(A B C) D)"
+}
+
+test "one print that can't be a copy doesn't stop the others from being copies" {
+  expect tree_of("pcc cca") == "?(?(A(B)) C)"
+}
+
+test "a flaw that's physical on two prints places neither" { expect tree_of("ppc") == "?(A B C)" }
 
 test "a tree is found for any real history" (seed: u64) {
   list = true_history(seed)
   expect arrange(list, gather(list)) is not none
+}
+
+test "every print is in the tree once, and below none whose copied flaws it lacks" (seed: u64) {
+  list = misread_history(seed)
+  tree = likely_tree(list)
+  expect tree.filter_map(node => node.print).sorted() == list.print_ids()
+  expect tree[0].descendants == tree.size - 1
+
+  for at, node in tree {
+    upper = node.print else continue
+    for lower in tree[at + 1..at + 1 + node.descendants].filter_map(below => below.print) {
+      expect not list.flaws.any(
+        flaw => flaw.findings[upper] is :copied and flaw.findings[lower] is :absent
+      )
+    }
+  }
 }
