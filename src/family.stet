@@ -1,0 +1,67 @@
+// The likely family tree of an inspection's prints, and how to get around in it.
+import ./grouping { Node }
+import ./inspection { Flaw, Finding, Inspection, PrintId }
+
+// A position in a Family's `nodes`. The top of the tree is 0.
+pub type NodeId = Size
+
+pub type Family {
+  pub readonly inspection: Inspection,
+  pub readonly nodes: List<Node>,
+  // For each node, those above it, from the top down.
+  pub readonly ancestors: List<List<NodeId>>,
+  // The node of each print.
+  pub readonly places: List<NodeId>,
+}
+
+pub fn Family.new(take inspection: Inspection) -> Family {
+  nodes = grouping.likely_tree(inspection)
+  places: List<NodeId> = List.filled_by(inspection.prints.size, print => {
+    nodes.find_where(node => node.print == some(print)) else panic("every print is in the tree")
+  })
+
+  Family { inspection, nodes, ancestors: ancestors_in(nodes), places }
+}
+
+fn ancestors_in(nodes: [Node]) -> List<List<NodeId>> {
+  var ancestors = List<List<NodeId>>(), path = List<NodeId>()
+  for node in 0..nodes.size {
+    path.retain(above => node <= above + nodes[above].descendants)
+    ancestors.push(path)
+    path.push(node)
+  }
+
+  ancestors
+}
+
+// The first node after this one's descendants.
+pub fn Family.end(self, node: NodeId) -> NodeId { node + 1 + @nodes[node].descendants }
+
+pub fn Family.parent(self, node: NodeId) -> NodeId? { @ancestors[node].last() }
+
+pub fn Family.children(self, node: NodeId) -> List<NodeId> {
+  var children = List<NodeId>(), child = node + 1
+  while child < @end(node) {
+    children.push(child)
+    child = @end(child)
+  }
+
+  children
+}
+
+// The surviving prints at this node and below it.
+pub fn Family.prints_in(self, branch: NodeId) -> List<PrintId> {
+  @nodes[branch..@end(branch)].filter_map(node => node.print)
+}
+
+// Returns none for a lost source, which nobody has seen.
+pub fn Family.finding_at(self, node: NodeId, flaw: Flaw) -> Finding? {
+  flaw.findings[try @nodes[node].print]
+}
+
+// Lost sources are numbered down the screen.
+pub fn Family.name(self, node: NodeId) -> Text {
+  if @nodes[node].print is some(print) { return @inspection.prints[print] }
+  if node == 0 { return "Common source" }
+  "Lost source {@nodes[1..node + 1].count(each => each.print is none)}"
+}
