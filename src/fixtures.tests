@@ -4,6 +4,14 @@ import ./grouping { Node }
 import ./inspection { Finding, Flaw, Inspection }
 import ./sheet
 
+const sample_file: [u8] = embed "../samples/harbour-light.csv"
+
+pub fn sample() -> Inspection { parsed(sample_file.utf8_lossy()) }
+
+fn parsed(text: Str) -> Inspection {
+  sheet.parse(text) catch e { panic("{e.message()}") }
+}
+
 // Each word is a flaw, with a letter for its finding in prints A, B, C and so on. A slash starts a
 // new scene. The flaws are called f1, f2 and so on, and the scenes s1, s2 and so on.
 pub fn list_of(words: Str) -> Inspection {
@@ -18,7 +26,7 @@ pub fn list_of(words: Str) -> Inspection {
     }
   }
 
-  sheet.parse(text) catch e { panic("{e.message()}") }
+  parsed(text)
 }
 
 // Writes a tree as in "?(A B(C))", where ? is a lost source.

@@ -32,7 +32,9 @@ fn main() {
   :started(child) = exec.start("{program} list.csv", options) else panic("it didn't start")
   terminal = Exec.stream(child, :input) else panic("it has no terminal")
   var screen = tui.Pane.new(80, 24, 0)
-  wait_for(terminal, edit screen, "Rochester")
+  wait_for(terminal, edit screen, "Common source")
+  terminal.add("a".bytes)
+  wait_for(terminal, edit screen, "Wellington")
   terminal.add("q".bytes)
 
   // Read to the end, since it can't end while the terminal's buffer is full.

@@ -1,0 +1,60 @@
+// Which branches of the tree are open, and which node is selected.
+import ./family { Family, NodeId }
+
+// The selected node is never inside a closed branch.
+pub type Branches { open: Set<NodeId>, pub readonly selected: NodeId }
+
+pub fn Branches.new() -> Branches { Branches { open: Set.of([0]), selected: 0 } }
+
+pub fn Branches.is_closed(self, family: Family, node: NodeId) -> Bool {
+  family.nodes[node].descendants > 0 and not @open.has(node)
+}
+
+// The nodes on show, from the top of the screen down.
+pub fn Branches.rows(self, family: Family) -> List<NodeId> {
+  var rows = List<NodeId>(), node: NodeId = 0
+  while node < family.nodes.size {
+    rows.push(node)
+    node = if @is_closed(family, node) { family.end(node) } else { node + 1 }
+  }
+
+  rows
+}
+
+// Opens whatever branches the node is inside.
+pub fn Branches.select(edit self, family: Family, node: NodeId) {
+  @open.extend(family.ancestors[node])
+  @selected = node
+}
+
+pub fn Branches.toggle(edit self) {
+  if not @open.add(@selected) { _ = @open.swap_remove(@selected) }
+}
+
+// Opens the selected branch, or steps into it if it's open.
+pub fn Branches.go_in(edit self, family: Family) {
+  if @is_closed(family, @selected) {
+    @toggle()
+  } else if family.children(@selected).first() is some(child) {
+    @selected = child
+  }
+}
+
+// Closes the selected branch, or steps out to its parent if there's nothing to close.
+pub fn Branches.go_out(edit self, family: Family) {
+  if family.nodes[@selected].descendants > 0 and @open.has(@selected) {
+    @toggle()
+  } else if family.parent(@selected) is some(parent) {
+    @selected = parent
+  }
+}
+
+// Opens every branch, or closes all but the top if they're all open.
+pub fn Branches.toggle_all(edit self, family: Family) {
+  if @rows(family).size < family.nodes.size {
+    for node in 0..family.nodes.size { @open.add(node) }
+  } else {
+    @open = Set.of([0])
+    if family.ancestors[@selected].get(1) is some(branch) { @selected = branch }
+  }
+}

@@ -1,0 +1,13 @@
+// Everything that's worked out from an inspection list, once, before the screen opens.
+import ./family { Family }
+import ./inspection { Inspection }
+import ./origins { Trace, trace_flaw }
+
+// `traces` has an item for each of the inspection's flaws.
+pub type Study { pub readonly family: Family, pub readonly traces: List<Trace> }
+
+pub fn Study.new(take inspection: Inspection) -> Study {
+  family = Family.new(inspection)
+  traces = family.inspection.flaws.map(flaw => trace_flaw(family, flaw))
+  Study { family, traces }
+}

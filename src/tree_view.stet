@@ -1,0 +1,72 @@
+// The family tree, as a list whose branches open and close.
+import extra/term_ui as ui
+import extra/tui { Run, Style }
+import ./branches { Branches }
+import ./family { Family, NodeId }
+import ./study { Study }
+
+const faint = Style { dim: true }
+
+// The width of each level's part of the lines that join the rows.
+const level_width = 3
+
+pub fn show(study: Study, edit branches: Branches) {
+  family = study.family
+  rows = branches.rows(family)
+  before = rows.find(branches.selected) else panic("the selected node is on show")
+  ui.with_size((columns, _) => {
+    row = ui.list("tree", rows.size, before, at => {
+      ui.styled_text(row_runs(study, branches, rows[at], columns), wraps: false)
+    })
+
+    if row != before { branches.select(family, rows[row]) }
+  })
+
+  if ui.is_pressed(:enter, help: "open/close") or ui.is_pressed(:char(' ')) { branches.toggle() }
+  if ui.is_pressed(:right) { branches.go_in(family) }
+  if ui.is_pressed(:left) { branches.go_out(family) }
+  if ui.is_pressed(:char('a'), help: "all") { branches.toggle_all(family) }
+}
+
+fn row_runs(study: Study, branches: Branches, node: NodeId, columns: Size) -> List<Run> {
+  family = study.family
+  is_closed = branches.is_closed(family, node)
+  marker = if is_closed { "▸" } else if family.nodes[node].descendants > 0 { "▾" } else { "•" }
+  style = if family.nodes[node].print is none {
+    Style { color: :cyan, italic: true }
+  } else {
+    Style { bold: true }
+  }
+
+  var runs: List<Run> = [
+    Run { text: joining_lines(family, node, columns / 2 / level_width), style: faint },
+    Run { text: "{marker} {family.name(node)}", style },
+  ]
+  if is_closed {
+    inside = family.prints_in(node).count(print => family.places[print] != node)
+    runs.push(Run { text: "  {inside.with_noun("print", "prints")} below", style: faint })
+  }
+
+  runs
+}
+
+// A row that's deeper than `max_levels` gives its depth as a number, to leave room for its name.
+fn joining_lines(family: Family, node: NodeId, max_levels: Size) -> Text {
+  path = family.ancestors[node] + [node]
+  depth = path.size - 1
+  var lines = ""
+  for level in 1..=min(depth, max_levels) {
+    is_last = family.end(path[level]) == family.end(path[level - 1])
+    lines.add(joint(level == depth, is_last))
+  }
+
+  if depth > max_levels { lines.add("({depth}) ") }
+  lines
+}
+
+table joint(is_own_level: Bool, is_last_child: Bool) -> Str {
+  true  | true  => "└─ "
+  true  | false => "├─ "
+  false | true  => "   "
+  false | false => "│  "
+}

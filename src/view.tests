@@ -1,0 +1,68 @@
+// A Session runs the view with no terminal.
+import extra/tui { Frame }
+import ./fixtures { list_of, misread_history, sample }
+
+const up = "\x1b[A"
+const down = "\x1b[B"
+const right = "\x1b[C"
+const left = "\x1b[D"
+
+fn render(study: Study, edit app: App, edit session: ui.Session) -> Frame {
+  session.render((edit provider) => with ui.View = edit provider { show(study, edit app) })
+}
+
+fn frame_after(study: Study, keys: Str) -> Frame {
+  var app = App {}, session = ui.Session.new((120, 50))
+  session.send_keys(keys, uses_alt: false)
+  render(study, edit app, edit session)
+}
+
+fn screen_after(keys: Str) -> Text { frame_after(Study.new(sample()), keys).text() }
+
+fn selected_after(keys: Str) -> Text { ui.highlighted_text(frame_after(Study.new(sample()), keys)) }
+
+test "the tree starts with only its top open" {
+  screen = screen_after("")
+  expect screen.contains("├─ ▸ Lost source 1  5 prints below")
+  expect screen.contains("Paris") and not screen.contains("London")
+}
+
+test "Enter opens a branch, and closes it again" {
+  expect screen_after("{down}{down}\r").contains("London")
+  expect not screen_after("{down}{down}\r\r").contains("London")
+}
+
+test "Right and Left step into a branch and out of it" {
+  expect selected_after("{down}{down}{right}{right}").contains("London")
+  expect selected_after("{down}{down}{right}{right}{left}").contains("Lost source 1")
+  expect not screen_after("{down}{down}{right}{right}{left}{left}").contains("• London")
+  expect selected_after("{up}{left}{left}").contains("Common source")
+}
+
+test "a opens every branch, and then closes them" {
+  expect screen_after("a").contains("│     └─ ▾ Canberra")
+  expect selected_after("a{down.repeat(5)}a").contains("▸ Lost source 1")
+}
+
+test "a deep row still has room for its name" {
+  chain = list_of("pcccccc apccccc aapcccc aaapccc aaaapcc aaaaapc")
+  var app = App {}, session = ui.Session.new((24, 12))
+  session.send_keys("a")
+  expect render(Study.new(chain), edit app, edit session).text().contains("(6) • G")
+}
+
+test "no keys or clicks break the screen, at any size" (
+  seed: u64,
+  size: (u8, u8),
+  choices: List<u8>,
+) {
+  study = Study.new(misread_history(seed))
+  var app = App {}, session = ui.Session.new((Int(size.0), Int(size.1) / 4))
+  _ = render(study, edit app, edit session)
+  for choice in choices {
+    events = session.active_events()
+    session.send_event(events[choice % events.size])
+    _ = render(study, edit app, edit session)
+    expect app.branches.rows(study.family).has(app.branches.selected)
+  }
+}
