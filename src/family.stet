@@ -51,7 +51,11 @@ pub fn Family.children(self, node: NodeId) -> List<NodeId> {
 
 // The surviving prints at this node and below it.
 pub fn Family.prints_in(self, branch: NodeId) -> List<PrintId> {
-  @nodes[branch..@end(branch)].filter_map(node => node.print)
+  @prints_among(branch, @end(branch))
+}
+
+pub fn Family.prints_among(self, first: NodeId, end: NodeId) -> List<PrintId> {
+  @nodes[first..end].filter_map(node => node.print)
 }
 
 // Returns none for a lost source, which nobody has seen.

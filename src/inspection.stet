@@ -64,3 +64,14 @@ pub fn Inspection.may_descend(self, lower: PrintId, upper: PrintId) -> Bool {
 }
 
 pub fn Inspection.print_ids(self) -> List<PrintId> { List.filled_by(@prints.size, print => print) }
+
+pub fn Inspection.flaws_by_scene(self) -> List<List<FlawId>> {
+  var by_scene = List.filled(@scenes.size, List<FlawId>())
+  for id, flaw in @flaws { by_scene[flaw.scene].push(id) }
+  by_scene
+}
+
+// How many of these flaws have this finding in the print.
+pub fn Inspection.tally(self, flaws: [FlawId], print: PrintId, wanted: Finding) -> Size {
+  flaws.count(id => @flaws[id].findings[print] == wanted)
+}

@@ -6,6 +6,8 @@ import ./inspection { Finding, Flaw, PrintId }
 // of a lost source's descendants. A surviving print's earlier copies may have escaped it.
 pub data Origin { source: NodeId, first: NodeId, end: NodeId }
 
+pub fn Origin.reaches(self, node: NodeId) -> Bool { @first <= node < @end }
+
 pub data Trace {
   // This is none if no reel in the tree could have passed on the flaw.
   origin: Origin?,
@@ -32,9 +34,7 @@ pub fn trace_flaw(family: Family, flaw: Flaw) -> Trace {
   }
 }
 
-fn reaches(origin: Origin?, node: NodeId) -> Bool {
-  origin is some(known) and known.first <= node < known.end
-}
+fn reaches(origin: Origin?, node: NodeId) -> Bool { origin is some(known) and known.reaches(node) }
 
 // Chooses the origin that the fewest prints contradict. Among those it takes the one that explains
 // the most copies, and then the one that supposes the least about missing footage.

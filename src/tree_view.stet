@@ -43,8 +43,8 @@ fn row_runs(study: Study, branches: Branches, node: NodeId, columns: Size) -> Li
     Run { text: "{marker} {family.name(node)}", style },
   ]
   if is_closed {
-    inside = family.prints_in(node).count(print => family.places[print] != node)
-    runs.push(Run { text: "  {inside.with_noun("print", "prints")} below", style: faint })
+    inside = family.prints_among(node + 1, family.end(node)).size
+    runs.push(Run { text: " ({inside.with_noun("print", "prints")})", style: faint })
   }
 
   runs

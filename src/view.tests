@@ -23,13 +23,13 @@ fn selected_after(keys: Str) -> Text { ui.highlighted_text(frame_after(Study.new
 
 test "the tree starts with only its top open" {
   screen = screen_after("")
-  expect screen.contains("├─ ▸ Lost source 1  5 prints below")
-  expect screen.contains("Paris") and not screen.contains("London")
+  expect screen.contains("├─ ▸ Lost source 1 (5 prints)")
+  expect screen.contains("• Paris") and not screen.contains("• London")
 }
 
 test "Enter opens a branch, and closes it again" {
-  expect screen_after("{down}{down}\r").contains("London")
-  expect not screen_after("{down}{down}\r\r").contains("London")
+  expect screen_after("{down}{down}\r").contains("• London")
+  expect not screen_after("{down}{down}\r\r").contains("• London")
 }
 
 test "Right and Left step into a branch and out of it" {
@@ -44,9 +44,24 @@ test "a opens every branch, and then closes them" {
   expect selected_after("a{down.repeat(5)}a").contains("▸ Lost source 1")
 }
 
+test "the evidence follows the selection" {
+  expect screen_after("").contains("Hair in the gate")
+  expect screen_after("{down}{down}{down}")
+    .contains("Copied in Amsterdam, Prague and Buenos Aires.")
+}
+
+test "Tab moves to the evidence, which then scrolls" {
+  var app = App {}, session = ui.Session.new((120, 8))
+  study = Study.new(sample())
+  session.send_keys(down)
+  expect not render(study, edit app, edit session).text().contains("Missing footage")
+  session.send_keys("\t\x1b[F")
+  expect render(study, edit app, edit session).text().contains("Missing footage")
+}
+
 test "a deep row still has room for its name" {
   chain = list_of("pcccccc apccccc aapcccc aaapccc aaaapcc aaaaapc")
-  var app = App {}, session = ui.Session.new((24, 12))
+  var app = App {}, session = ui.Session.new((52, 12))
   session.send_keys("a")
   expect render(Study.new(chain), edit app, edit session).text().contains("(6) • G")
 }

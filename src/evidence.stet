@@ -1,0 +1,96 @@
+// Says in words why a node is where it is in the tree.
+import ./family { Family, NodeId }
+import ./inspection { Flaw, FlawId, Inspection, PrintId }
+import ./origins { Origin }
+import ./prose { Line, add_section, listed }
+import ./study { Study }
+
+pub fn about_node(study: Study, node: NodeId) -> List<Line> {
+  family = study.family
+  var began = List<Line>(), inherited = List<Line>()
+  for id, flaw in family.inspection.flaws {
+    origin = study.traces[id].origin else continue
+    if origin.source == node {
+      began.push(flaw_line(study, id))
+      began.push(:detail(fate(family, flaw, origin)))
+    } else if origin.reaches(node) {
+      inherited.push(flaw_line(study, id))
+      inherited.push(:detail(inheritance(family, flaw, origin, node)))
+    }
+  }
+
+  var lines: List<Line> = [:title(family.name(node)), :plain(summary(family, node))]
+  add_section(edit lines, "Flaws that began here", began)
+  add_section(edit lines, "Flaws from above", inherited)
+  if family.nodes[node].print is some(print) {
+    add_section(edit lines, "Missing footage", gaps(family.inspection, print))
+  }
+
+  lines
+}
+
+fn summary(family: Family, node: NodeId) -> Text {
+  if family.nodes[node].print is none {
+    return "Not among the surviving prints. It's the likely source of {names(family, family.prints_in(node))}."
+  }
+
+  parent = family.parent(node) else return "A surviving print, at the top of the tree."
+  "A surviving print, likely made from {family.name(parent)}."
+}
+
+fn flaw_line(study: Study, id: FlawId) -> Line {
+  inspection = study.family.inspection
+  label = "{inspection.flaws[id].name} ({inspection.scenes[inspection.flaws[id].scene]})"
+  if study.traces[id].is_contradiction() { :warning(label) } else { :item(label) }
+}
+
+// What became of a flaw in the prints below the reel on which it began.
+fn fate(family: Family, flaw: Flaw, origin: Origin) -> Text {
+  var sentences = List<Text>()
+  if family.finding_at(origin.source, flaw) is some(finding) {
+    sentences.push(
+      if finding is :physical { "Physical here." } else { "In footage that's missing here." }
+    )
+  }
+
+  reached = family.prints_among(origin.first, origin.end)
+  earlier = family.prints_among(origin.source + 1, origin.first)
+  for (opening, prints) in [
+    ("Copied in", reached.filter(print => flaw.findings[print] is :copied)),
+    ("Yet absent from", reached.filter(print => flaw.findings[print] is :absent)),
+    ("It came too late for", earlier.filter(print => flaw.findings[print] is :absent)),
+    ("Footage missing in", (earlier + reached).filter(print => flaw.findings[print] is :missing)),
+  ] {
+    if prints.size > 0 { sentences.push("{opening} {names(family, prints)}.") }
+  }
+
+  sentences.join(" ")
+}
+
+fn inheritance(family: Family, flaw: Flaw, origin: Origin, node: NodeId) -> Text {
+  ending = match family.finding_at(node, flaw) {
+    none => ""
+    some(:copied) => ", and copied here"
+    some(:missing) => ", in footage that's missing here"
+    some(:absent) => ", yet absent here"
+    some(:physical) => ", yet physical here"
+  }
+
+  "From {family.name(origin.source)}{ending}."
+}
+
+fn gaps(inspection: Inspection, print: PrintId) -> List<Line> {
+  var lines = List<Line>()
+  for scene, flaws in inspection.flaws_by_scene() {
+    hidden = inspection.tally(flaws, print, :missing)
+    if hidden == 0 { continue }
+    total = flaws.size.with_noun("flaw", "flaws")
+    lines.push(:item("{inspection.scenes[scene]}: {hidden} of {total} can't be checked"))
+  }
+
+  lines
+}
+
+fn names(family: Family, prints: [PrintId]) -> Text {
+  listed(prints.map(print => family.inspection.prints[print]))
+}
