@@ -2,7 +2,7 @@
 import ./family { Family, NodeId }
 import ./inspection { Flaw, FlawId, Inspection, PrintId }
 import ./origins { Origin }
-import ./prose { Line, add_section, listed }
+import ./prose { Line, add_section }
 import ./study { Study }
 
 pub fn about_node(study: Study, node: NodeId) -> List<Line> {
@@ -23,6 +23,7 @@ pub fn about_node(study: Study, node: NodeId) -> List<Line> {
   add_section(edit lines, "Flaws that began here", began)
   add_section(edit lines, "Flaws from above", inherited)
   if family.nodes[node].print is some(print) {
+    add_section(edit lines, "Flaws that contradict its place", misfit_lines(study, print))
     add_section(edit lines, "Missing footage", gaps(family.inspection, print))
   }
 
@@ -31,7 +32,7 @@ pub fn about_node(study: Study, node: NodeId) -> List<Line> {
 
 fn summary(family: Family, node: NodeId) -> Text {
   if family.nodes[node].print is none {
-    return "Not among the surviving prints. It's the likely source of {names(family, family.prints_in(node))}."
+    return "Not among the surviving prints. It's the likely source of {family.inspection.names(family.prints_in(node))}."
   }
 
   parent = family.parent(node) else return "A surviving print, at the top of the tree."
@@ -39,8 +40,7 @@ fn summary(family: Family, node: NodeId) -> Text {
 }
 
 fn flaw_line(study: Study, id: FlawId) -> Line {
-  inspection = study.family.inspection
-  label = "{inspection.flaws[id].name} ({inspection.scenes[inspection.flaws[id].scene]})"
+  label = study.family.inspection.flaw_label(id)
   if study.traces[id].is_contradiction() { :warning(label) } else { :item(label) }
 }
 
@@ -61,7 +61,9 @@ fn fate(family: Family, flaw: Flaw, origin: Origin) -> Text {
     ("It came too late for", earlier.filter(print => flaw.findings[print] is :absent)),
     ("Footage missing in", (earlier + reached).filter(print => flaw.findings[print] is :missing)),
   ] {
-    if prints.size > 0 { sentences.push("{opening} {names(family, prints)}.") }
+    if prints.size > 0 {
+      sentences.push("{opening} {family.inspection.names(prints)}.")
+    }
   }
 
   sentences.join(" ")
@@ -79,6 +81,11 @@ fn inheritance(family: Family, flaw: Flaw, origin: Origin, node: NodeId) -> Text
   "From {family.name(origin.source)}{ending}."
 }
 
+fn misfit_lines(study: Study, print: PrintId) -> List<Line> {
+  flaws = study.contradictions().filter(id => study.traces[id].misfits().has(print))
+  flaws.map(id => flaw_line(study, id))
+}
+
 fn gaps(inspection: Inspection, print: PrintId) -> List<Line> {
   var lines = List<Line>()
   for scene, flaws in inspection.flaws_by_scene() {
@@ -89,8 +96,4 @@ fn gaps(inspection: Inspection, print: PrintId) -> List<Line> {
   }
 
   lines
-}
-
-fn names(family: Family, prints: [PrintId]) -> Text {
-  listed(prints.map(print => family.inspection.prints[print]))
 }

@@ -1,4 +1,5 @@
 // What the restorer saw: each flaw, and what each surviving print shows at that spot.
+import ./prose { listed }
 
 // A position in an Inspection's `prints`, `flaws` or `scenes`.
 pub type PrintId = Size
@@ -74,4 +75,13 @@ pub fn Inspection.flaws_by_scene(self) -> List<List<FlawId>> {
 // How many of these flaws have this finding in the print.
 pub fn Inspection.tally(self, flaws: [FlawId], print: PrintId, wanted: Finding) -> Size {
   flaws.count(id => @flaws[id].findings[print] == wanted)
+}
+
+pub fn Inspection.flaw_label(self, id: FlawId) -> Text {
+  "{@flaws[id].name} ({@scenes[@flaws[id].scene]})"
+}
+
+// Joins the prints' names as in "Oslo, Rome and Lima".
+pub fn Inspection.names(self, prints: [PrintId]) -> Text {
+  listed(prints.map(print => @prints[print]))
 }

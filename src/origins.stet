@@ -23,6 +23,8 @@ pub fn Trace.is_contradiction(self) -> Bool {
   @lackers.size > 0 or @strays.size > 0 or @rivals.size > 0
 }
 
+pub fn Trace.misfits(self) -> List<PrintId> { @rivals + @strays + @lackers }
+
 pub fn trace_flaw(family: Family, flaw: Flaw) -> Trace {
   origin = likeliest_origin(family, flaw)
   Trace {

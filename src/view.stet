@@ -1,21 +1,92 @@
 // What the screen shows, and what each key does.
 import extra/term_ui as ui
+import extra/tui { Style }
 import ./branches { Branches }
+import ./contradictions
 import ./evidence
-import ./prose
+import ./prose { Line }
 import ./study { Study }
 import ./tree_view
 
-pub data App { branches: Branches = Branches.new() }
+pub table Page   | key: Char | title: Str {
+  tree           | 't'       | "Family tree"
+  contradictions | 'c'       | "Contradictions"
+}
+
+pub data App {
+  page: Page = :tree,
+  branches: Branches = Branches.new(),
+  contradiction_row: Size = 0,
+}
 
 pub fn show(study: Study, edit app: App) {
-  ui.row(height: :fill, () => {
-    ui.panel("Family tree", width: :percent(46), () => tree_view.show(study, edit app.branches))
-    ui.panel("Evidence", width: :fill, padding: (1, 0), () => {
-      prose.show("{app.branches.selected}", evidence.about_node(study, app.branches.selected))
-    })
-  })
+  page_bar(study, edit app)
+  match app.page {
+    :tree => tree_page(study, edit app)
+    :contradictions => contradictions_page(study, edit app)
+  }
 
   if ui.is_pressed(:char('q'), help: "quit") { ui.quit() }
   ui.key_help()
+}
+
+fn page_bar(study: Study, edit app: App) {
+  ui.row(
+    gap: 1,
+    () => for page in Page.all {
+      count = if page is :contradictions { " ({study.contradictions().size})" } else { "" }
+      is_current = page == app.page
+      style = Style { bold: is_current, underline: is_current, dim: not is_current }
+      ui.row(() => {
+        ui.label(" {page.key} ", style: Style { color: :cyan, bold: true })
+        ui.label("{page.title}{count}", style: style)
+        if ui.is_clicked() or ui.is_pressed(:char(page.key)) { app.page = page }
+      })
+    },
+  )
+}
+
+// Every page has a list on the left, and on the right some text about the list's selected row.
+fn list_panel(title: Str, children: fn()) { ui.panel(title, width: :percent(46), children) }
+
+fn text_panel(title: Str, subject: Str, lines: [Line]) {
+  ui.panel(title, width: :fill, padding: (1, 0), () => prose.show(subject, lines))
+}
+
+fn tree_page(study: Study, edit app: App) {
+  ui.row(height: :fill, () => {
+    list_panel("Prints", () => tree_view.show(study, edit app.branches))
+    node = app.branches.selected
+    text_panel("Evidence", "node {node}", evidence.about_node(study, node))
+  })
+}
+
+fn contradictions_page(study: Study, edit app: App) {
+  inspection = study.family.inspection
+  flaws = study.contradictions()
+  if flaws.is_empty() {
+    return ui.panel(
+      "",
+      height: :fill,
+      padding: (1, 0),
+      () => ui.text("No flaw contradicts the tree."),
+    )
+  }
+
+  ui.row(height: :fill, () => {
+    list_panel("Flaws", () => {
+      app.contradiction_row = ui.list("contradictions", flaws.size, app.contradiction_row, row => {
+        ui.text(inspection.flaw_label(flaws[row]), style: Style { bold: true })
+        ui.label("  {inspection.names(contradictions.prints_involved(study, flaws[row]))}")
+      })
+    })
+
+    flaw = flaws[app.contradiction_row]
+    text_panel("Why it doesn't fit", "flaw {flaw}", contradictions.explain(study, flaw))
+
+    if ui.is_pressed(:enter, help: "find in the tree") {
+      app.branches.select(study.family, study.family.places[study.traces[flaw].misfits()[0]])
+      app.page = :tree
+    }
+  })
 }

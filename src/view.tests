@@ -59,6 +59,22 @@ test "Tab moves to the evidence, which then scrolls" {
   expect render(study, edit app, edit session).text().contains("Missing footage")
 }
 
+test "c lists the contradictions with their prints, and t goes back" {
+  expect screen_after("").contains("Contradictions (2)")
+  screen = screen_after("c{down}")
+  expect screen.contains("Grease pencil cross") and screen.contains("  Amsterdam and Wellington")
+  expect screen.contains("It's physical on Amsterdam too")
+  expect selected_after("ct{down}").contains("Paris")
+}
+
+test "Enter on a contradiction opens the tree at a print that doesn't fit" {
+  expect selected_after("c{down}\r").contains("• Amsterdam")
+}
+
+test "it says so if nothing contradicts the tree" {
+  expect frame_after(Study.new(list_of("pc")), "c\r").text().contains("No flaw contradicts")
+}
+
 test "a deep row still has room for its name" {
   chain = list_of("pcccccc apccccc aapcccc aaapccc aaaapcc aaaaapc")
   var app = App {}, session = ui.Session.new((52, 12))
