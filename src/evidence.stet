@@ -2,7 +2,7 @@
 import ./family { Family, NodeId }
 import ./inspection { Flaw, FlawId, Inspection, PrintId }
 import ./origins { Origin }
-import ./prose { Line, add_section }
+import ./prose { Line, add_section, listed }
 import ./study { Study }
 
 pub fn about_node(study: Study, node: NodeId) -> List<Line> {
@@ -19,7 +19,16 @@ pub fn about_node(study: Study, node: NodeId) -> List<Line> {
     }
   }
 
-  var lines: List<Line> = [:title(family.name(node)), :plain(summary(family, node))]
+  generation = study.generations[node]
+  var lines: List<Line> = [
+    :title("{family.name(node)}, {generation.label()}"),
+    :plain(summary(family, node)),
+  ]
+  if generation.maybe_under.size > 0 {
+    hosts = listed(generation.maybe_under.map(host => family.name(host)), "or")
+    lines.push(:warning("It may belong under {hosts}. The footage that would tell is missing."))
+  }
+
   add_section(edit lines, "Flaws that began here", began)
   add_section(edit lines, "Flaws from above", inherited)
   if family.nodes[node].print is some(print) {

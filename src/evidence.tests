@@ -11,7 +11,7 @@ fn about(name: Str, words: Str) -> List<Line> {
 
 test "a lost source lists the flaws that its prints share" {
   expect about("Lost source 1", "ccca ccma cccc") == [
-    :title("Lost source 1"),
+    :title("Lost source 1, generation 1"),
     :plain("Not among the surviving prints. It's the likely source of A, B and C."),
     :heading("Flaws that began here"),
     :item("f1 (s1)"),
@@ -33,7 +33,7 @@ test "a print says which of its copies have each of its physical flaws" {
 
 test "missing footage is shown as missing, and never as absent" {
   expect about("B", "pc pm / cc cm") == [
-    :title("B"),
+    :title("B, generation 2"),
     :plain("A surviving print, likely made from A."),
     :heading("Flaws from above"),
     :item("f1 (s1)"),
@@ -52,4 +52,14 @@ test "a flaw that contradicts the tree isn't offered as plain evidence" {
   lines = about("A", "cca acc")
   expect lines.has(:warning("f2 (s1)"))
     and lines.has(:detail("From Common source, yet absent here."))
+}
+
+test "a print whose place is left open by missing footage says so" {
+  lines = about("E", "cccam ccaam")
+  expect lines[0] == :title("E, generation 1 to 3")
+  expect lines.has(
+    :warning(
+      "It may belong under Lost source 1 or Lost source 2. The footage that would tell is missing."
+    )
+  )
 }

@@ -18,9 +18,9 @@ pub fn add_section(edit lines: List<Line>, heading: Str, take section: List<Line
 }
 
 // Joins names as in "Oslo, Rome and Lima".
-pub fn listed(names: [Text]) -> Text {
+pub fn listed(names: [Text], conjunction: Str = "and") -> Text {
   if names.size < 2 { return names.join("") }
-  "{names[..names.size - 1].join(", ")} and {names[names.size - 1]}"
+  "{names[..names.size - 1].join(", ")} {conjunction} {names[names.size - 1]}"
 }
 
 // Each subject starts scrolled to its top.

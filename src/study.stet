@@ -1,15 +1,19 @@
 // Everything that's worked out from an inspection list, once, before the screen opens.
 import ./family { Family }
+import ./generations { Generation, count_generations }
 import ./inspection { FlawId, Inspection }
 import ./origins { Trace, trace_flaw }
 
-// `traces` has an item for each of the inspection's flaws.
-pub type Study { pub readonly family: Family, pub readonly traces: List<Trace> }
+pub type Study {
+  pub readonly family: Family,
+  pub readonly traces: List<Trace>,            // one for each flaw
+  pub readonly generations: List<Generation>,  // one for each node
+}
 
 pub fn Study.new(take inspection: Inspection) -> Study {
   family = Family.new(inspection)
   traces = family.inspection.flaws.map(flaw => trace_flaw(family, flaw))
-  Study { family, traces }
+  Study { family, traces, generations: count_generations(family, traces) }
 }
 
 pub fn Study.contradictions(self) -> List<FlawId> {
