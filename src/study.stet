@@ -1,7 +1,7 @@
 // Everything that's worked out from an inspection list, once, before the screen opens.
 import ./family { Family }
 import ./generations { Generation, count_generations }
-import ./inspection { FlawId, Inspection }
+import ./inspection { FlawId, Inspection, PrintId }
 import ./origins { Trace, trace_flaw }
 
 pub type Study {
@@ -14,6 +14,10 @@ pub fn Study.new(take inspection: Inspection) -> Study {
   family = Family.new(inspection)
   traces = family.inspection.flaws.map(flaw => trace_flaw(family, flaw))
   Study { family, traces, generations: count_generations(family, traces) }
+}
+
+pub fn Study.generation_of(self, print: PrintId) -> read Generation {
+  @generations[@family.places[print]]
 }
 
 pub fn Study.contradictions(self) -> List<FlawId> {

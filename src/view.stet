@@ -5,17 +5,20 @@ import ./branches { Branches }
 import ./contradictions
 import ./evidence
 import ./prose { Line }
+import ./scenes
 import ./study { Study }
 import ./tree_view
 
 pub table Page   | key: Char | title: Str {
   tree           | 't'       | "Family tree"
+  scenes         | 's'       | "Scenes"
   contradictions | 'c'       | "Contradictions"
 }
 
 pub data App {
   page: Page = :tree,
   branches: Branches = Branches.new(),
+  scene_row: Size = 0,
   contradiction_row: Size = 0,
 }
 
@@ -23,6 +26,7 @@ pub fn show(study: Study, edit app: App) {
   page_bar(study, edit app)
   match app.page {
     :tree => tree_page(study, edit app)
+    :scenes => scenes_page(study, edit app)
     :contradictions => contradictions_page(study, edit app)
   }
 
@@ -58,6 +62,18 @@ fn tree_page(study: Study, edit app: App) {
     list_panel("Prints", () => tree_view.show(study, edit app.branches))
     node = app.branches.selected
     text_panel("Evidence", "node {node}", evidence.about_node(study, node))
+  })
+}
+
+fn scenes_page(study: Study, edit app: App) {
+  names = study.family.inspection.scenes
+  ui.row(height: :fill, () => {
+    list_panel("Scenes", () => {
+      app.scene_row = ui.list("scenes", names.size, app.scene_row, scene => ui.label(names[scene]))
+    })
+
+    scene = app.scene_row
+    text_panel("Nearest the original", "scene {scene}", scenes.describe(study, scene))
   })
 }
 

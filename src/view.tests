@@ -75,6 +75,12 @@ test "it says so if nothing contradicts the tree" {
   expect frame_after(Study.new(list_of("pc")), "c\r").text().contains("No flaw contradicts")
 }
 
+test "s lists the scenes, and ranks the prints for the selected one" {
+  expect screen_after("s").contains("1. Paris")
+  storm = screen_after("s{down}{down}")
+  expect storm.contains("1. Amsterdam") and storm.contains("Paris and Yukon fragment")
+}
+
 test "a deep row still has room for its name" {
   chain = list_of("pcccccc apccccc aapcccc aaapccc aaaapcc aaaaapc")
   var app = App {}, session = ui.Session.new((52, 12))

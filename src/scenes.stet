@@ -1,0 +1,83 @@
+// Ranks the prints that have a scene by how near they are to the original.
+import ./inspection { PrintId, SceneId }
+import ./prose { Line, add_section }
+import ./study { Study }
+
+// One print's copy of a scene, with how many of the scene's flaws have each finding there.
+pub data Candidate {
+  print: PrintId,
+  latest_generation: Size,
+  copied: Size,
+  physical: Size,
+  missing: Size,
+}
+
+// Lower is nearer. Missing footage is always taken at its worst, so that it never helps a print.
+fn Candidate.distance(self) -> (Bool, Size, Int, Size) {
+  (@missing > 0, @latest_generation, @copied + @missing, @physical)
+}
+
+// The prints that have any of the scene, nearest first.
+pub fn nearest(study: Study, scene: SceneId) -> List<Candidate> {
+  inspection = study.family.inspection
+  flaws = inspection.flaws_by_scene()[scene]
+  var candidates = List<Candidate>()
+  for print in 0..inspection.prints.size {
+    missing = inspection.tally(flaws, print, :missing)
+    if missing == flaws.size { continue }
+    candidates.push(Candidate {
+      print,
+      latest_generation: study.generation_of(print).most,
+      copied: inspection.tally(flaws, print, :copied),
+      physical: inspection.tally(flaws, print, :physical),
+      missing,
+    })
+  }
+
+  candidates.sorted_by(candidate => candidate.distance())
+}
+
+// Counts from 1. Prints that are equally near share a rank.
+pub fn rank_of(candidates: [Candidate], candidate: Candidate) -> Int {
+  1 + candidates.count(other => other.distance() < candidate.distance())
+}
+
+pub fn describe(study: Study, scene: SceneId) -> List<Line> {
+  inspection = study.family.inspection
+  candidates = nearest(study, scene)
+  var whole = List<Line>(), partial = List<Line>()
+  for candidate in candidates {
+    edit section = if candidate.missing == 0 { whole } else { partial }
+    section.push(:plain("{rank_of(candidates, candidate)}. {inspection.prints[candidate.print]}"))
+    section.push(:detail("{study.generation_of(candidate.print).label()}, {condition(candidate)}"))
+  }
+
+  var lines: List<Line> = [:title(inspection.scenes[scene])]
+  if candidates.is_empty() { lines.push(:plain("No surviving print has this scene.")) }
+  add_section(edit lines, "Prints with the whole scene", whole)
+  add_section(edit lines, "Prints with part of it", partial)
+
+  without = inspection.print_ids().filter(print => not candidates.any(each => each.print == print))
+  if without.size > 0 {
+    add_section(edit lines, "Prints without it", [:plain(inspection.names(without))])
+  }
+
+  lines
+}
+
+fn condition(candidate: Candidate) -> Text {
+  var parts = List<Text>()
+  if candidate.copied > 0 {
+    parts.push(candidate.copied.with_noun("copied flaw", "copied flaws"))
+  }
+
+  if candidate.physical > 0 {
+    parts.push(candidate.physical.with_noun("physical flaw", "physical flaws"))
+  }
+
+  if candidate.missing > 0 {
+    parts.push(candidate.missing.with_noun("spot missing", "spots missing"))
+  }
+
+  if parts.is_empty() { "no flaws" } else { parts.join(", ") }
+}

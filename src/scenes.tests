@@ -1,0 +1,63 @@
+import ./fixtures { list_of, misread_history }
+
+// Ranks the prints for the first scene.
+fn ranking(words: Str) -> Text {
+  study = Study.new(list_of(words))
+  candidates = nearest(study, 0)
+  names = study.family.inspection.prints
+  candidates.map(each => "{rank_of(candidates, each)}{names[each.print]}").join(" ")
+}
+
+test "an earlier generation is nearer, even if it's more scratched" {
+  expect ranking("aap / ccp cpa") == "1C 2B 3A"
+}
+
+test "within a generation, fewer copied flaws are nearer, and then fewer physical ones" {
+  expect ranking("ca ca ac") == "1B 2A"
+  expect ranking("paa") == "1B 1C 3A"
+}
+
+test "the next print is offered if the nearest is missing the scene" {
+  expect ranking("maa / pcc apc") == "1B 2C"
+  expect ranking("mm / pc") == ""
+}
+
+test "a print with part of the scene comes after those with all of it" {
+  expect ranking("maa aaa / pcc apc") == "1B 2C 3A"
+}
+
+test "a print doesn't look cleaner for the spots that it's missing" {
+  expect ranking("mc mm cc") == "1A 1B"
+}
+
+test "a fragment doesn't look early because its telltale footage is gone" {
+  expect ranking("aaaaa / cccam ccaam") == "1D 2C 3A 3B 3E"
+}
+
+test "a scene is described in three groups" {
+  expect describe(Study.new(list_of("pcmm aamc")), 0) == [
+    :title("s1"),
+    :heading("Prints with the whole scene"),
+    :plain("1. A"),
+    :detail("generation 1, 1 physical flaw"),
+    :plain("2. B"),
+    :detail("generation 2, 1 copied flaw"),
+    :heading("Prints with part of it"),
+    :plain("3. D"),
+    :detail("generation 2 to 3, 1 copied flaw, 1 spot missing"),
+    :heading("Prints without it"),
+    :plain("C"),
+  ]
+}
+
+test "a copy never comes before its own source, if that has the whole scene" (seed: u64) {
+  study = Study.new(misread_history(seed))
+  places = study.family.places
+  candidates = nearest(study, each(0..3))
+  for at, later in candidates {
+    for earlier in candidates[..at] {
+      expect later.missing > 0
+        or not study.family.ancestors[places[earlier.print]].has(places[later.print])
+    }
+  }
+}
