@@ -49,10 +49,14 @@ pub fn Branches.go_out(edit self, family: Family) {
   }
 }
 
+pub fn Branches.open_all(edit self, family: Family) {
+  for node in 0..family.nodes.size { @open.add(node) }
+}
+
 // Opens every branch, or closes all but the top if they're all open.
 pub fn Branches.toggle_all(edit self, family: Family) {
   if @rows(family).size < family.nodes.size {
-    for node in 0..family.nodes.size { @open.add(node) }
+    @open_all(family)
   } else {
     @open = Set.of([0])
     if family.ancestors[@selected].get(1) is some(branch) { @selected = branch }

@@ -3,7 +3,7 @@ import ./fixtures { list_of, sample }
 test "the sample's two misreadings are listed, with their prints" {
   study = Study.new(sample())
   list = study.family.inspection
-  expect study.contradictions()
+  expect study.contradictions(none)
       .map(id => (list.flaws[id].name, list.names(prints_involved(study, id))))
     == [
       ("Speck by the mast", "London, Buenos Aires and Prague"),

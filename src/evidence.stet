@@ -1,14 +1,16 @@
 // Says in words why a node is where it is in the tree.
 import ./family { Family, NodeId }
-import ./inspection { Flaw, FlawId, Inspection, PrintId }
+import ./inspection { Flaw, FlawId, Inspection, PrintId, SceneId }
 import ./origins { Origin }
 import ./prose { Line, add_section, listed }
 import ./study { Study }
 
-pub fn about_node(study: Study, node: NodeId) -> List<Line> {
+// With a scene, it lists only that scene's flaws.
+pub fn about_node(study: Study, node: NodeId, scene: SceneId?) -> List<Line> {
   family = study.family
   var began = List<Line>(), inherited = List<Line>()
   for id, flaw in family.inspection.flaws {
+    if not flaw.is_in(scene) { continue }
     origin = study.traces[id].origin else continue
     if origin.source == node {
       began.push(flaw_line(study, id))
@@ -32,8 +34,8 @@ pub fn about_node(study: Study, node: NodeId) -> List<Line> {
   add_section(edit lines, "Flaws that began here", began)
   add_section(edit lines, "Flaws from above", inherited)
   if family.nodes[node].print is some(print) {
-    add_section(edit lines, "Flaws that contradict its place", misfit_lines(study, print))
-    add_section(edit lines, "Missing footage", gaps(family.inspection, print))
+    add_section(edit lines, "Flaws that contradict its place", misfit_lines(study, print, scene))
+    add_section(edit lines, "Missing footage", gaps(family.inspection, print, scene))
   }
 
   lines
@@ -90,14 +92,15 @@ fn inheritance(family: Family, flaw: Flaw, origin: Origin, node: NodeId) -> Text
   "From {family.name(origin.source)}{ending}."
 }
 
-fn misfit_lines(study: Study, print: PrintId) -> List<Line> {
-  flaws = study.contradictions().filter(id => study.traces[id].misfits().has(print))
+fn misfit_lines(study: Study, print: PrintId, scene: SceneId?) -> List<Line> {
+  flaws = study.contradictions(scene).filter(id => study.traces[id].misfits().has(print))
   flaws.map(id => flaw_line(study, id))
 }
 
-fn gaps(inspection: Inspection, print: PrintId) -> List<Line> {
+fn gaps(inspection: Inspection, print: PrintId, only: SceneId?) -> List<Line> {
   var lines = List<Line>()
   for scene, flaws in inspection.flaws_by_scene() {
+    if only is some(wanted) and wanted != scene { continue }
     hidden = inspection.tally(flaws, print, :missing)
     if hidden == 0 { continue }
     total = flaws.size.with_noun("flaw", "flaws")

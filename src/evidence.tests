@@ -3,7 +3,7 @@ import ./fixtures { list_of }
 fn about(name: Str, words: Str) -> List<Line> {
   study = Study.new(list_of(words))
   for node in 0..study.family.nodes.size {
-    if study.family.name(node) == name { return about_node(study, node) }
+    if study.family.name(node) == name { return about_node(study, node, none) }
   }
 
   panic("there's no {name}")

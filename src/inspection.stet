@@ -27,6 +27,9 @@ pub fn Flaw.forbids(self, lower: PrintId, upper: PrintId) -> Bool {
   @findings[upper] is :copied and @findings[lower].rules_out_inheriting()
 }
 
+// With no scene, the whole film is meant.
+pub fn Flaw.is_in(self, scene: SceneId?) -> Bool { scene is none or scene == some(@scene) }
+
 pub fn Flaw.prints_with(self, wanted: Finding) -> List<PrintId> {
   var prints = List<PrintId>()
   for print, finding in @findings {

@@ -1,7 +1,7 @@
 // Everything that's worked out from an inspection list, once, before the screen opens.
 import ./family { Family }
 import ./generations { Generation, count_generations }
-import ./inspection { FlawId, Inspection, PrintId }
+import ./inspection { FlawId, Inspection, PrintId, SceneId }
 import ./origins { Trace, trace_flaw }
 
 pub type Study {
@@ -20,10 +20,10 @@ pub fn Study.generation_of(self, print: PrintId) -> read Generation {
   @generations[@family.places[print]]
 }
 
-pub fn Study.contradictions(self) -> List<FlawId> {
+pub fn Study.contradictions(self, scene: SceneId?) -> List<FlawId> {
   var flaws = List<FlawId>()
   for id, traced in @traces {
-    if traced.is_contradiction() { flaws.push(id) }
+    if traced.is_contradiction() and @family.inspection.flaws[id].is_in(scene) { flaws.push(id) }
   }
 
   flaws

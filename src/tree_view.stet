@@ -3,6 +3,8 @@ import extra/term_ui as ui
 import extra/tui { Run, Style }
 import ./branches { Branches }
 import ./family { Family, NodeId }
+import ./inspection { PrintId, SceneId }
+import ./scenes { Candidate }
 import ./study { Study }
 
 const faint = Style { dim: true }
@@ -10,13 +12,20 @@ const faint = Style { dim: true }
 // The width of each level's part of the lines that join the rows.
 const level_width = 3
 
-pub fn show(study: Study, edit branches: Branches) {
+// With a scene, each print is marked with its rank there.
+pub fn show(study: Study, edit branches: Branches, scene: SceneId?) {
+  ranking = scene.map(chosen => scenes.nearest(study, chosen))
   family = study.family
   rows = branches.rows(family)
   before = rows.find(branches.selected) else panic("the selected node is on show")
   ui.with_size((columns, _) => {
     row = ui.list("tree", rows.size, before, at => {
-      ui.styled_text(row_runs(study, branches, rows[at], columns), wraps: false)
+      var runs = row_runs(family, branches, rows[at], columns)
+      if ranking is some(candidates) and family.nodes[rows[at]].print is some(print) {
+        runs.push(rank_mark(candidates, print))
+      }
+
+      ui.styled_text(runs, wraps: false)
     })
 
     if row != before { branches.select(family, rows[row]) }
@@ -28,8 +37,7 @@ pub fn show(study: Study, edit branches: Branches) {
   if ui.is_pressed(:char('a'), help: "all") { branches.toggle_all(family) }
 }
 
-fn row_runs(study: Study, branches: Branches, node: NodeId, columns: Size) -> List<Run> {
-  family = study.family
+fn row_runs(family: Family, branches: Branches, node: NodeId, columns: Size) -> List<Run> {
   is_closed = branches.is_closed(family, node)
   marker = if is_closed { "▸" } else if family.nodes[node].descendants > 0 { "▾" } else { "•" }
   style = if family.nodes[node].print is none {
@@ -48,6 +56,16 @@ fn row_runs(study: Study, branches: Branches, node: NodeId, columns: Size) -> Li
   }
 
   runs
+}
+
+fn rank_mark(candidates: [Candidate], print: PrintId) -> Run {
+  candidate = candidates.first_where(each => each.print == print)
+    else return Run { text: " missing", style: faint }
+  rank = scenes.rank_of(candidates, candidate)
+  Run {
+    text: if candidate.missing > 0 { " #{rank} part" } else { " #{rank}" },
+    style: Style { color: if rank == 1 { :green } else { :usual }, bold: rank == 1 },
+  }
 }
 
 // A row that's deeper than `max_levels` gives its depth as a number, to leave room for its name.

@@ -4,6 +4,7 @@ import extra/tui { Style }
 import ./branches { Branches }
 import ./contradictions
 import ./evidence
+import ./inspection { PrintId, SceneId }
 import ./prose { Line }
 import ./scenes
 import ./study { Study }
@@ -18,18 +19,36 @@ pub table Page   | key: Char | title: Str {
 pub data App {
   page: Page = :tree,
   branches: Branches = Branches.new(),
+  // The scene that the tree and the contradictions are narrowed to.
+  scene: SceneId? = none,
   scene_row: Size = 0,
   contradiction_row: Size = 0,
 }
 
+fn App.show_print(edit self, study: Study, print: PrintId) {
+  @branches.select(study.family, study.family.places[print])
+  @page = :tree
+}
+
+fn App.narrow(edit self, study: Study, scene: SceneId) {
+  (@scene, @contradiction_row, @page) = (scene, 0, :tree)
+  @branches.open_all(study.family)
+  if scenes.nearest(study, scene).first() is some(best) { @show_print(study, best.print) }
+}
+
 pub fn show(study: Study, edit app: App) {
   page_bar(study, edit app)
+  if app.scene is some(scene) and app.page is not :scenes {
+    ui.label(" Narrowed to {study.family.inspection.scenes[scene]}", style: Style { color: :green })
+  }
+
   match app.page {
     :tree => tree_page(study, edit app)
     :scenes => scenes_page(study, edit app)
     :contradictions => contradictions_page(study, edit app)
   }
 
+  if app.scene is not none and ui.is_pressed(:escape, help: "whole film") { app.scene = none }
   if ui.is_pressed(:char('q'), help: "quit") { ui.quit() }
   ui.key_help()
 }
@@ -38,7 +57,7 @@ fn page_bar(study: Study, edit app: App) {
   ui.row(
     gap: 1,
     () => for page in Page.all {
-      count = if page is :contradictions { " ({study.contradictions().size})" } else { "" }
+      count = if page is :contradictions { " ({study.contradictions(app.scene).size})" } else { "" }
       is_current = page == app.page
       style = Style { bold: is_current, underline: is_current, dim: not is_current }
       ui.row(() => {
@@ -59,9 +78,9 @@ fn text_panel(title: Str, subject: Str, lines: [Line]) {
 
 fn tree_page(study: Study, edit app: App) {
   ui.row(height: :fill, () => {
-    list_panel("Prints", () => tree_view.show(study, edit app.branches))
+    list_panel("Prints", () => tree_view.show(study, edit app.branches, app.scene))
     node = app.branches.selected
-    text_panel("Evidence", "node {node}", evidence.about_node(study, node))
+    text_panel("Evidence", "node {node}", evidence.about_node(study, node, app.scene))
   })
 }
 
@@ -74,18 +93,20 @@ fn scenes_page(study: Study, edit app: App) {
 
     scene = app.scene_row
     text_panel("Nearest the original", "scene {scene}", scenes.describe(study, scene))
+    if ui.is_pressed(:enter, help: "narrow the tree") { app.narrow(study, scene) }
   })
 }
 
 fn contradictions_page(study: Study, edit app: App) {
   inspection = study.family.inspection
-  flaws = study.contradictions()
+  flaws = study.contradictions(app.scene)
   if flaws.is_empty() {
+    place = if app.scene is none { "" } else { " in this scene" }
     return ui.panel(
       "",
       height: :fill,
       padding: (1, 0),
-      () => ui.text("No flaw contradicts the tree."),
+      () => ui.text("No flaw{place} contradicts the tree."),
     )
   }
 
@@ -101,8 +122,7 @@ fn contradictions_page(study: Study, edit app: App) {
     text_panel("Why it doesn't fit", "flaw {flaw}", contradictions.explain(study, flaw))
 
     if ui.is_pressed(:enter, help: "find in the tree") {
-      app.branches.select(study.family, study.family.places[study.traces[flaw].misfits()[0]])
-      app.page = :tree
+      app.show_print(study, study.traces[flaw].misfits()[0])
     }
   })
 }

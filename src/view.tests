@@ -6,6 +6,7 @@ const up = "\x1b[A"
 const down = "\x1b[B"
 const right = "\x1b[C"
 const left = "\x1b[D"
+const escape = "\x1b"
 
 fn render(study: Study, edit app: App, edit session: ui.Session) -> Frame {
   session.render((edit provider) => with ui.View = edit provider { show(study, edit app) })
@@ -79,6 +80,30 @@ test "s lists the scenes, and ranks the prints for the selected one" {
   expect screen_after("s").contains("1. Paris")
   storm = screen_after("s{down}{down}")
   expect storm.contains("1. Amsterdam") and storm.contains("Paris and Yukon fragment")
+}
+
+test "Enter on a scene narrows the tree, and selects the nearest print" {
+  storm = "s{down}{down}\r"
+  expect selected_after(storm).contains("Amsterdam #1")
+  screen = screen_after(storm)
+  expect screen.contains("Narrowed to The storm") and screen.contains("Paris missing")
+  expect screen.contains("Static flash") and not screen.contains("Crooked splice")
+  expect screen_after("s{down}{down}{down}\r").contains("London #9 part")
+}
+
+test "the contradictions are narrowed too, until Esc" {
+  narrowed = screen_after("c{down}s{down}{down}\rc")
+  expect narrowed.contains("Speck by the mast") and not narrowed.contains("Grease pencil")
+  expect screen_after("s\rc").contains("No flaw in this scene contradicts")
+
+  widened = screen_after("s\rc{escape}c")
+  expect widened.contains("Grease pencil") and not widened.contains("Narrowed")
+}
+
+test "a scene that no print has can still be chosen" {
+  study = Study.new(list_of("mm / pc"))
+  expect frame_after(study, "s").text().contains("No surviving print has this scene.")
+  expect frame_after(study, "s\r").text().contains("B missing")
 }
 
 test "a deep row still has room for its name" {
