@@ -50,7 +50,15 @@ pub fn show(study: Study, edit app: App) {
 
   if app.scene is not none and ui.is_pressed(:escape, help: "whole film") { app.scene = none }
   if ui.is_pressed(:char('q'), help: "quit") { ui.quit() }
-  ui.key_help()
+  help_line()
+}
+
+// The lists handle the arrows and Tab themselves, so `key_help` doesn't know of those.
+fn help_line() {
+  ui.row(gap: 2, () => {
+    ui.label("↑↓ move  tab other side", style: Style { dim: true })
+    ui.key_help()
+  })
 }
 
 fn page_bar(study: Study, edit app: App) {

@@ -106,6 +106,20 @@ test "a scene that no print has can still be chosen" {
   expect frame_after(study, "s\r").text().contains("B missing")
 }
 
+test "the help line fits 80 columns" {
+  var app = App {}, session = ui.Session.new((80, 24))
+  session.send_keys("s\r")
+  expect render(Study.new(sample()), edit app, edit session)
+    .text()
+    .contains("↑↓ move  tab other side  enter open/close  a all  escape whole film  q quit")
+}
+
+test "a page opens with its list in focus, even if the last one's text had it" {
+  expect selected_after("\ts{down}").contains("The quay")
+  expect selected_after("\ts\t\r{down}").contains("Lost source 1")
+  expect selected_after("\tc\tt{down}").contains("Paris")
+}
+
 test "a deep row still has room for its name" {
   chain = list_of("pcccccc apccccc aapcccc aaapccc aaaapcc aaaaapc")
   var app = App {}, session = ui.Session.new((52, 12))
