@@ -13,6 +13,10 @@ pub type Family {
   // The node of each print.
   pub readonly places: List<NodeId>,
 }
+  // **No print is placed below one whose copied flaws it demonstrably lacks.**
+  claim grouping.respects_copied_flaws(@inspection.flaws, @nodes)
+  claim @places.size == @inspection.prints.size
+  claim every print, node in @places { node < @nodes.size and @nodes[node].print == some(print) }
 
 pub fn Family.new(take inspection: Inspection) -> Family {
   nodes = grouping.likely_tree(inspection)

@@ -5,12 +5,41 @@
 // which are the branches. If a group can't be taken apart, no tree explains all of the clues.
 import graph
 import ./clues { Clue, by_trust, gather }
-import ./inspection { Inspection, PrintId }
+import ./inspection { Flaw, Inspection, PrintId, lacks_copied_flaw_of }
 
 // A surviving print, or a lost source if `print` is none. A tree is a list of these, in which each
 // is followed at once by its descendants. A surviving print's copies come in the order in which
 // they were made, as far as its physical flaws tell.
 pub data Node { print: PrintId?, descendants: Size }
+
+// No print is below one whose copied flaws it lacks.
+pub spec fn respects_copied_flaws(flaws: [Flaw], nodes: [Node]) -> Bool {
+  every above in 0..nodes.size {
+    above + nodes[above].descendants < nodes.size and every below in above + 1..nodes.size {
+      if below <= above + nodes[above].descendants
+          and nodes[above].print is some(upper)
+          and nodes[below].print is some(lower) {
+        not lacks_copied_flaw_of(flaws, lower, upper)
+      }
+    }
+  }
+}
+
+spec fn nodes_within(nodes: [Node], prints: [PrintId]) -> Bool {
+  every node in nodes {
+    if node.print is some(print) { prints.has(print) }
+  }
+}
+
+spec fn parts_within(parts: [Group], prints: [PrintId]) -> Bool {
+  every part in parts {
+    every print in part.prints { prints.has(print) }
+  }
+}
+
+spec fn may_head(flaws: [Flaw], head: PrintId, prints: [PrintId]) -> Bool {
+  prints.has(head) and every print in prints { not lacks_copied_flaw_of(flaws, print, head) }
+}
 
 // Some prints, and the positions of their clues that aren't settled yet.
 data Group { prints: List<PrintId>, open: List<Size> }
@@ -20,6 +49,8 @@ data Fork { head: PrintId?, branches: List<Group> }
 // Returns a tree that explains every clue if there is one. Otherwise it takes the clues in order of
 // trust, and passes over each that conflicts with those already taken.
 pub fn likely_tree(inspection: Inspection) -> List<Node> {
+  claim respects_copied_flaws(inspection.flaws, result)
+
   clues = gather(inspection)
   if arrange(inspection, clues) is some(tree) { return tree }
 
@@ -48,6 +79,10 @@ fn arrange(inspection: Inspection, clues: [Clue]) -> List<Node>? {
 }
 
 fn grow(inspection: Inspection, clues: [Clue], group: Group) -> List<Node>? {
+  claim if result is some(tree) {
+    respects_copied_flaws(inspection.flaws, tree) and nodes_within(tree, group.prints)
+  }
+
   fork = try find_fork(inspection, clues, group)
   var below = List<Node>()
   for branch in fork.branches { below.append(try grow(inspection, clues, branch)) }
@@ -57,6 +92,11 @@ fn grow(inspection: Inspection, clues: [Clue], group: Group) -> List<Node>? {
 // The order of the three tries matters. A print heads a group only if its physical flaws tie that
 // group together, and a lost source with one copy is supposed only if that copy can't be the head.
 fn find_fork(inspection: Inspection, clues: [Clue], group: Group) -> Fork? {
+  claim if result is some(fork) { parts_within(fork.branches, group.prints) }
+  claim if result is some(fork) and fork.head is some(head) {
+    may_head(inspection.flaws, head, group.prints)
+  }
+
   open = group.open.filter(at => not suits_lost_head(clues[at], group))
   parts = split(clues, group.prints, open)
   if parts.size > 1 { return Fork { head: none, branches: parts } }
@@ -83,6 +123,11 @@ fn branches_under(
   group: Group,
   head: PrintId,
 ) -> List<Group>? {
+  require group.prints.has(head)
+  claim if result is some(copies) {
+    parts_within(copies, group.prints) and may_head(inspection.flaws, head, group.prints)
+  }
+
   if not group.prints.all(print => inspection.may_descend(print, head)) { return none }
   if group.open.any(at => clues[at].findings[head] is :copied) { return none }
 
@@ -123,6 +168,8 @@ fn sole_late_copy(clues: [Clue], parts: [Group], head: PrintId) -> Size? {
 
 // Separates the prints into the smallest groups that keep each open clue's bearers together.
 fn split(clues: [Clue], prints: [PrintId], open: [Size]) -> List<Group> {
+  claim parts_within(result, prints)
+
   var tied = graph.UnionFind.new()
   for at in open {
     for bearer in clues[at].bearers { _ = tied.union(clues[at].bearers[0], bearer) }

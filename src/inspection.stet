@@ -31,6 +31,8 @@ pub fn Flaw.forbids(self, lower: PrintId, upper: PrintId) -> Bool {
 pub fn Flaw.is_in(self, scene: SceneId?) -> Bool { scene is none or scene == some(@scene) }
 
 pub fn Flaw.prints_with(self, wanted: Finding) -> List<PrintId> {
+  claim every print: PrintId { result.has(print) == (@findings.get(print) == some(wanted)) }
+
   var prints = List<PrintId>()
   for print, finding in @findings {
     if finding == wanted { prints.push(print) }
@@ -45,6 +47,19 @@ pub type Inspection {
   pub readonly flaws: List<Flaw>,
   // The answers of `may_descend`, which the search for a tree asks for many times over.
   descents: List<List<Bool>>,
+}
+  claim every flaw in @flaws { flaw.findings.size == @prints.size }
+  claim @descents.size == @prints.size and every row in @descents { row.size == @prints.size }
+  claim every lower, row in @descents {
+    every upper, allowed in row { allowed == not lacks_copied_flaw_of(@flaws, lower, upper) }
+  }
+
+// Some flaw is copied in `upper`, and `lower` has that footage but not the copied flaw.
+pub spec fn lacks_copied_flaw_of(flaws: [Flaw], lower: Int, upper: Int) -> Bool {
+  any flaw in flaws {
+    flaw.findings.get(upper) is some(:copied)
+      and flaw.findings.get(lower) is some(:absent | :physical)
+  }
 }
 
 pub fn Inspection.new(
@@ -64,12 +79,22 @@ pub fn Inspection.new(
 
 // Whether `lower` could have been made from `upper`, directly or through other prints.
 pub fn Inspection.may_descend(self, lower: PrintId, upper: PrintId) -> Bool {
+  // Missing footage never stands in the way.
+  claim result == not lacks_copied_flaw_of(@flaws, lower, upper)
+
   @descents[lower][upper]
 }
 
 pub fn Inspection.print_ids(self) -> List<PrintId> { List.filled_by(@prints.size, print => print) }
 
 pub fn Inspection.flaws_by_scene(self) -> List<List<FlawId>> {
+  claim result.size == @scenes.size
+  claim every scene, ids in result {
+    every id: FlawId {
+      ids.has(id) == (id < @flaws.size and @flaws[id].scene == scene)
+    }
+  }
+
   var by_scene = List.filled(@scenes.size, List<FlawId>())
   for id, flaw in @flaws { by_scene[flaw.scene].push(id) }
   by_scene

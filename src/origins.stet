@@ -25,7 +25,28 @@ pub fn Trace.is_contradiction(self) -> Bool {
 
 pub fn Trace.misfits(self) -> List<PrintId> { @rivals + @strays + @lackers }
 
+spec fn is_expected(finding: Finding, origin: Origin?, node: Int) -> Bool {
+  is_reached = origin is some(known) and known.first <= node < known.end
+  match finding {
+    :physical => origin is some(known) and known.source == node
+    :copied => is_reached
+    :absent => not is_reached
+    :missing => true
+  }
+}
+
 pub fn trace_flaw(family: Family, flaw: Flaw) -> Trace {
+  require flaw.findings.size == family.places.size
+
+  // Missing footage is never held against a print.
+  claim every print in result.lackers { flaw.findings.get(print) is some(:absent) }
+  claim every print in result.misfits() { flaw.findings.get(print) is not some(:missing) }
+
+  // A print is named exactly when what it shows isn't what the origin would have left on it.
+  claim every print, finding in flaw.findings {
+    result.misfits().has(print) == not is_expected(finding, result.origin, family.places[print])
+  }
+
   origin = likeliest_origin(family, flaw)
   Trace {
     origin,

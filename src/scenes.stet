@@ -1,5 +1,5 @@
 // Ranks the prints that have a scene by how near they are to the original.
-import ./inspection { PrintId, SceneId }
+import ./inspection { Flaw, PrintId, SceneId }
 import ./prose { Line, add_section }
 import ./study { Study }
 
@@ -17,20 +17,37 @@ fn Candidate.distance(self) -> (Bool, Size, Int, Size) {
   (@missing > 0, @latest_generation, @copied + @missing, @physical)
 }
 
+spec fn has_footage(flaws: [Flaw], scene: SceneId, print: Int) -> Bool {
+  any flaw in flaws {
+    flaw.scene == scene and flaw.findings.get(print) is not some(:missing)
+  }
+}
+
 // The prints that have any of the scene, nearest first.
 pub fn nearest(study: Study, scene: SceneId) -> List<Candidate> {
+  // A print is offered exactly when it has some of the scene's footage.
+  claim every print in 0..study.family.inspection.prints.size {
+    result.any(candidate => candidate.print == print)
+      == has_footage(study.family.inspection.flaws, scene, print)
+  }
+
   inspection = study.family.inspection
   flaws = inspection.flaws_by_scene()[scene]
   var candidates = List<Candidate>()
   for print in 0..inspection.prints.size {
-    missing = inspection.tally(flaws, print, :missing)
-    if missing == flaws.size { continue }
+    invariant every candidate in candidates { candidate.print < print }
+    invariant every done in 0..print {
+      candidates.any(candidate => candidate.print == done)
+        == has_footage(inspection.flaws, scene, done)
+    }
+
+    if flaws.all(id => inspection.flaws[id].findings[print] is :missing) { continue }
     candidates.push(Candidate {
       print,
       latest_generation: study.generation_of(print).most,
       copied: inspection.tally(flaws, print, :copied),
       physical: inspection.tally(flaws, print, :physical),
-      missing,
+      missing: inspection.tally(flaws, print, :missing),
     })
   }
 

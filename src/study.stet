@@ -9,6 +9,8 @@ pub type Study {
   pub readonly traces: List<Trace>,            // one for each flaw
   pub readonly generations: List<Generation>,  // one for each node
 }
+  claim @traces.size == @family.inspection.flaws.size
+  claim every id, traced in @traces { traced == trace_flaw(@family, @family.inspection.flaws[id]) }
 
 pub fn Study.new(take inspection: Inspection) -> Study {
   family = Family.new(inspection)
@@ -21,6 +23,12 @@ pub fn Study.generation_of(self, print: PrintId) -> read Generation {
 }
 
 pub fn Study.contradictions(self, scene: SceneId?) -> List<FlawId> {
+  claim every id, traced in @traces {
+    result.has(id)
+      == (traced.misfits().size > 0
+        and (scene is none or scene == some(@family.inspection.flaws[id].scene)))
+  }
+
   var flaws = List<FlawId>()
   for id, traced in @traces {
     if traced.is_contradiction() and @family.inspection.flaws[id].is_in(scene) { flaws.push(id) }
