@@ -2,8 +2,9 @@
 import ./family { Family, NodeId }
 import ./inspection { Flaw, FlawId, Inspection, PrintId, SceneId }
 import ./origins { Origin }
-import ./prose { Line, add_section, listed }
+import ./prose { Line, add_section }
 import ./study { Study }
+import ./words { listed }
 
 // With a scene, it lists only that scene's flaws.
 pub fn about_node(study: Study, node: NodeId, scene: SceneId?) -> List<Line> {

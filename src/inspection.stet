@@ -1,5 +1,5 @@
 // What the restorer saw: each flaw, and what each surviving print shows at that spot.
-import ./prose { listed }
+import ./words { listed }
 
 // A position in an Inspection's `prints`, `flaws` or `scenes`.
 pub type PrintId = Size

@@ -17,12 +17,6 @@ pub fn add_section(edit lines: List<Line>, heading: Str, take section: List<Line
   lines.append(section)
 }
 
-// Joins names as in "Oslo, Rome and Lima".
-pub fn listed(names: [Text], conjunction: Str = "and") -> Text {
-  if names.size < 2 { return names.join("") }
-  "{names[..names.size - 1].join(", ")} {conjunction} {names[names.size - 1]}"
-}
-
 // Each subject starts scrolled to its top.
 pub fn show(subject: Str, lines: [Line]) {
   ui.component(subject, () => ui.scroll_list("prose", lines.size, at => show_line(lines[at])))
@@ -48,5 +42,3 @@ fn hanging(mark: Str, text: Str, style: Style) {
     ui.text(text, style: style, width: :fill)
   })
 }
-
-expect listed([]) == "" and listed(["A"]) == "A" and listed(["A", "B", "C"]) == "A, B and C"
