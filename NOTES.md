@@ -12,3 +12,17 @@
 4. If one history of copying could explain the whole list, no flaw is called a contradiction.
 5. Every surviving print is in the tree exactly once.
 6. A print is never offered as nearest the original for a scene that it doesn't have.
+
+## Other rules
+- An empty cell is refused, since it could mean absent or missing. A list with any mistake is refused whole, with its line or column, and exit code 1.
+- Findings, print names and scene names ignore case. Two prints can't share a name, but two flaws can.
+- Cells may be separated by commas, semicolons, tabs or bars. Empty rows are skipped.
+- Scenes are listed in the order in which the file first names them.
+- A scene is known only by its listed flaws. A print has the whole scene if none of them is missing there.
+- A flaw that's physical on two prints is always a contradiction, and places no print.
+- So is a flaw that conflicts with the order in which a print's other flaws say its copies were made.
+- Of conflicting flaws that are equally well supported, the earlier in the list wins.
+- A flaw that the tree doesn't follow still keeps a print from being placed below another (rule 2).
+- No lost source is put between a print and its copy for flaws in footage that the print is missing, unless several of its copies each need one.
+- Prints that are equally near the original share a rank.
+- Narrowing to a scene filters the evidence and the contradictions. The tree still comes from the whole film.
