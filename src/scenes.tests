@@ -34,6 +34,22 @@ test "a fragment doesn't look early because its telltale footage is gone" {
   expect ranking("aaaaa / cccam ccaam") == "1D 2C 3A 3B 3E"
 }
 
+test "a print that may be a copy comes after its possible source" {
+  expect ranking("pa / pm") == "1A 2B"
+  expect ranking("pac / pmc") == "1A 2B 3C"
+  expect ranking("pcc / apm") == "1A 2B 3C"
+  expect ranking("ccc / pcm / apm") == "1A 2B 3C"
+}
+
+test "prints that may each be a copy of the other share a rank" {
+  expect ranking("cc / pm / mp") == "1A 1B"
+}
+
+test "a print that can't be a copy keeps its rank" {
+  expect ranking("pa / pa") == "1B 2A"
+  expect ranking("ca / pm") == "1B 2A"
+}
+
 test "a scene is described in three groups" {
   expect describe(Study.new(list_of("pcmm aamc")), 0) == [
     :title("s1"),

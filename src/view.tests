@@ -51,6 +51,14 @@ test "the evidence follows the selection" {
     .contains("Copied in Amsterdam, Prague and Buenos Aires.")
 }
 
+test "a print whose telltale footage is missing is shown with a warning, and ranked second" {
+  study = Study.new(list_of("pa / pm"))
+  evidence = frame_after(study, "{down}{down}").text()
+  expect evidence.contains("B, generation 1 to 2") and evidence.contains("It may belong under A.")
+  ranking = frame_after(study, "s").text()
+  expect ranking.contains("1. A") and ranking.contains("2. B")
+}
+
 test "Tab moves to the evidence, which then scrolls" {
   var app = App {}, session = ui.Session.new((120, 8))
   study = Study.new(sample())
