@@ -58,6 +58,20 @@ pub fn misread_history(seed: u64) -> Inspection {
   inspection_of(reels)
 }
 
+// A few prints and flaws that follow no history, with much missing and most flaws physical once.
+pub fn jumbled_list(seed: u64) -> Inspection {
+  var rng = random.new(seed), reels = List.filled(rng.between(2, 5), List<Finding>())
+  for _ in 0..rng.between(1, 5) {
+    damaged = rng.below(reels.size + 1)
+    for reel in 0..reels.size {
+      other = [Finding.copied, Finding.absent, Finding.missing][rng.below(3)]
+      reels[reel].push(if reel == damaged { :physical } else { other })
+    }
+  }
+
+  inspection_of(reels)
+}
+
 // Acts out a history in which reels are copied and scratched in any order. Then some reels are
 // lost, and some footage from the rest.
 fn surviving_reels(seed: u64) -> List<List<Finding>> {

@@ -1,4 +1,5 @@
-import ./fixtures { list_of, misread_history }
+import ./fixtures { jumbled_list, list_of, misread_history, true_history }
+import ./inspection { Finding, Inspection }
 import ./study { Study }
 
 // The least and the most for each print.
@@ -66,6 +67,83 @@ test "a node is always in a later generation than its parent" (seed: u64) {
     expect generation.least <= generation.most
     if study.family.parent(node) is some(parent) {
       expect study.generations[parent].most < generation.most
+    }
+  }
+}
+
+fn drawn_lists(seed: u64) -> List<Inspection> {
+  [true_history(seed), misread_history(seed), jumbled_list(seed)]
+}
+
+fn with_finding(list: Inspection, flaw: FlawId, print: PrintId, finding: Finding) -> Inspection {
+  var flaws = copy list.flaws
+  flaws[flaw].findings[print] = finding
+  Inspection.new(list.prints, list.scenes, flaws)
+}
+
+fn is_below(study: Study, lower: PrintId, upper: PrintId) -> Bool {
+  study.family.ancestors[study.family.places[lower]].has(study.family.places[upper])
+}
+
+// A slow model: reads each missing finding as copied in turn, and builds the tree again. Returns
+// each print that would then go below the flaw's holder with no new contradiction, and that holder.
+fn hidden_descents(study: Study) -> List<(PrintId, PrintId)> {
+  list = study.family.inspection
+  var descents = List<(PrintId, PrintId)>()
+  for id, flaw in list.flaws {
+    for upper in flaw.prints_with(:physical) {
+      for lower in flaw.prints_with(:missing) {
+        if is_below(study, lower, upper) { continue }
+        supposed = Study.new(with_finding(list, id, lower, :copied))
+        if is_below(supposed, lower, upper)
+            and supposed.contradictions(none).all(each => study.traces[each].is_contradiction()) {
+          descents.push((lower, upper))
+        }
+      }
+    }
+  }
+
+  descents
+}
+
+test "a print's range and warning allow for each source that its missing footage could hide" (
+  seed: u64,
+) {
+  for list in drawn_lists(seed) {
+    study = Study.new(list)
+    places = study.family.places
+    for (lower, upper) in hidden_descents(study) {
+      expect study.generation_of(lower).most > study.generation_of(upper).least
+      line = study.family.ancestors[places[lower]] + [places[lower]]
+      expect line.any(node => study.generations[node].maybe_under.has(places[upper]))
+    }
+  }
+}
+
+test "no warning names a print whose copied flaws are lacked" (seed: u64) {
+  for list in drawn_lists(seed) {
+    study = Study.new(list)
+    for lower in list.print_ids() {
+      for host in study.generation_of(lower).maybe_under {
+        upper = study.family.nodes[host].print else continue
+        expect not list.flaws.any(flaw => {
+          flaw.findings[upper] is :copied and flaw.findings[lower] is :absent | :physical
+        })
+      }
+    }
+  }
+}
+
+test "whatever else a list says, only missing footage widens a range" (seed: u64) {
+  for list in drawn_lists(seed) {
+    var flaws = copy list.flaws
+    for edit flaw in flaws {
+      flaw.findings =
+        flaw.findings.map(finding => if finding is :missing { :absent } else { finding })
+    }
+
+    for generation in Study.new(Inspection.new(list.prints, list.scenes, flaws)).generations {
+      expect generation.least == generation.most and generation.maybe_under.is_empty()
     }
   }
 }
