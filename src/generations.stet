@@ -21,7 +21,7 @@ pub fn Generation.label(self) -> Text {
 // A flaw that fits the tree and was passed on.
 data Mark { flaw: FlawId, origin: Origin }
 
-// Returns the generation of each node. The top's is 0.
+// Returns the generation of each node. The top's begins at 0.
 pub fn count_generations(family: Family, traces: [Trace]) -> List<Generation> {
   var marks = List.filled(family.nodes.size, List<Mark>())
   for flaw, traced in traces {
@@ -32,19 +32,62 @@ pub fn count_generations(family: Family, traces: [Trace]) -> List<Generation> {
     }
   }
 
-  var generations: List<Generation> = [Generation { least: 0, most: 0, maybe_under: [] }]
-  for node in 1..family.nodes.size {
-    parent = family.parent(node) else panic("only the top has no parent")
-    maybe_under = possible_hosts(family, marks, node, parent)
-    least = family.ancestors[node].size
-    lowest = maybe_under.map(host => family.ancestors[host].size + 1).max() else least
+  damage = family.inspection.physical_flaws_by_print()
+  var generations = List<Generation>()
+  for node in 0..family.nodes.size {
+    var maybe_under = possible_sources(family, traces, damage, node), most = 0
+    if family.parent(node) is some(parent) {
+      maybe_under.append(possible_hosts(family, marks, node, parent))
+      most = generations[parent].most + 1  // If the parent belongs lower, so does this node.
+    }
 
-    // If the parent belongs lower, this node goes down with it.
-    inherited_doubt = generations[parent].most - generations[parent].least
-    generations.push(Generation { least, most: lowest + inherited_doubt, maybe_under })
+    maybe_under.sort()
+    maybe_under.dedup()
+    for host in maybe_under {
+      most = max(most, generation_under(family, generations, node, host))
+    }
+
+    generations.push(Generation { least: family.ancestors[node].size, most, maybe_under })
   }
 
   generations
+}
+
+// The node's generation if its line were moved under `host`, from where their two lines part.
+fn generation_under(family: Family, earlier: [Generation], node: NodeId, host: NodeId) -> Size {
+  line = family.ancestors[node]
+  depth = family.ancestors[host].size
+  parting = line.find_last_where(above => above < host < family.end(above)) else return depth + 1
+
+  // If the branch that holds them both belongs lower, they go down with it.
+  shared = earlier[line[parting]]
+  depth + (line.size - parting) + (shared.most - shared.least)
+}
+
+// The surviving prints that the one at `node` may have been copied from, since it's missing a spot
+// where they have a physical flaw. No other print need show that flaw, and they may be anywhere in
+// the tree, even below it. Those above it are left out, as it's under them already.
+fn possible_sources(
+  family: Family,
+  traces: [Trace],
+  damage: [List<FlawId>],
+  node: NodeId,
+) -> List<NodeId> {
+  print = family.nodes[node].print else return []
+  inspection = family.inspection
+
+  // Prints with its own damage copied would have to go with it. Its other descendants needn't.
+  passed_on = damage[print].filter(id => not traces[id].is_contradiction())
+  known_copies =
+    family.prints_in(node).filter(each => inspection.tally(passed_on, each, :copied) > 0)
+
+  sources = inspection.print_ids().filter(upper => {
+    inspection.may_descend(print, upper)
+      and known_copies.all(each => inspection.may_descend(each, upper))
+      and inspection.tally(damage[upper], print, :missing) > 0
+  })
+
+  sources.map(upper => family.places[upper]).filter(host => not family.ancestors[node].has(host))
 }
 
 // The nodes below `parent` to which the whole of `branch` could be moved.

@@ -61,6 +61,28 @@ test "a print is never said to belong under one whose copied flaw it lacks" {
   expect standings("ca / pm") == ["generation 2", "generation 1"]
 }
 
+test "nor under one whose copied flaw is lacked by a print that was surely made from it" {
+  expect standings("pac mca mpm")[0] == "generation 1"
+  expect standings("pac mcm mpm")[0] == "generation 1 to 2, under B"
+}
+
+test "a print that may belong under another takes its own lost source along" {
+  expect standings("pm ac") == ["generation 1", "generation 2 to 3, under A"]
+}
+
+test "a possible source may instead belong between a print and its parent" {
+  expect standings("mmc mcp pma")[1] == "generation 2 to 3, under A"
+}
+
+test "a print goes down with a branch that also holds its possible source" {
+  expect standings("pmmc acca apma")[1..3]
+    == ["generation 2 to 3, under A", "generation 2 to 4, under A, under B"]
+}
+
+test "even the top print may belong under one that's below it" {
+  expect standings("mpcc mapm pmmc")[0] == "generation 0 to 3, under B, under C"
+}
+
 test "a node is always in a later generation than its parent" (seed: u64) {
   study = Study.new(misread_history(seed))
   for node, generation in study.generations {

@@ -100,6 +100,15 @@ pub fn Inspection.flaws_by_scene(self) -> List<List<FlawId>> {
   by_scene
 }
 
+pub fn Inspection.physical_flaws_by_print(self) -> List<List<FlawId>> {
+  var by_print = List.filled(@prints.size, List<FlawId>())
+  for id, flaw in @flaws {
+    for print in flaw.prints_with(:physical) { by_print[print].push(id) }
+  }
+
+  by_print
+}
+
 // How many of these flaws have this finding in the print.
 pub fn Inspection.tally(self, flaws: [FlawId], print: PrintId, wanted: Finding) -> Size {
   flaws.count(id => @flaws[id].findings[print] == wanted)
