@@ -4,7 +4,7 @@
 // lower down. Taking its depth at face value would count that footage as clean, so a generation is
 // a range.
 import ./family { Family, NodeId }
-import ./inspection { FlawId, PrintId }
+import ./inspection { FlawId, PrintId, lacks_copied_flaw_of }
 import ./origins { Origin, Trace }
 
 pub data Generation {
@@ -12,7 +12,7 @@ pub data Generation {
   most: Size,
   // The branches that this node might belong in, because it's missing the footage that would tell.
   maybe_under: List<NodeId>,
-}
+} where least <= most
 
 pub fn Generation.label(self) -> Text {
   if @least == @most { "generation {@least}" } else { "generation {@least} to {@most}" }
@@ -21,8 +21,32 @@ pub fn Generation.label(self) -> Text {
 // A flaw that fits the tree and was passed on.
 data Mark { flaw: FlawId, origin: Origin }
 
+// Where both nodes are surviving prints, the first lacks none of the host's copied flaws.
+spec fn may_be_under(family: Family, node: Int, host: Int) -> Bool {
+  if family.nodes.get(node)?.print is some(lower) and family.nodes.get(host)?.print is some(upper) {
+    not lacks_copied_flaw_of(family.inspection.flaws, lower, upper)
+  }
+}
+
+spec fn ends_below(family: Family, most: Int, hosts: [NodeId]) -> Bool {
+  every host in hosts {
+    host < family.ancestors.size and most > family.ancestors[host].size
+  }
+}
+
 // Returns the generation of each node. The top's begins at 0.
 pub fn count_generations(family: Family, traces: [Trace]) -> List<Generation> {
+  claim result.size == family.nodes.size
+
+  // **No print is said to belong under one whose copied flaws it demonstrably lacks.**
+  claim every node, generation in result {
+    every host in generation.maybe_under { may_be_under(family, node, host) }
+  }
+
+  // A range ends later than the first generation of all that it may belong under.
+  claim every node, generation in result { generation.least == family.ancestors[node].size }
+  claim every generation in result { ends_below(family, generation.most, generation.maybe_under) }
+
   var marks = List.filled(family.nodes.size, List<Mark>())
   for flaw, traced in traces {
     if traced.origin is some(origin)
@@ -43,7 +67,9 @@ pub fn count_generations(family: Family, traces: [Trace]) -> List<Generation> {
 
     maybe_under.sort()
     maybe_under.dedup()
-    for host in maybe_under {
+    for at, host in maybe_under {
+      invariant ends_below(family, most, maybe_under[..at])
+
       most = max(most, generation_under(family, generations, node, host))
     }
 
@@ -97,6 +123,8 @@ fn possible_hosts(
   branch: NodeId,
   parent: NodeId,
 ) -> List<NodeId> {
+  claim every host in result { may_be_under(family, branch, host) }
+
   var hosts = List<NodeId>()
   for host in family.children(parent) {
     if host != branch and could_host(family, marks[host], marks[parent], host, branch) {
