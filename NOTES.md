@@ -1,9 +1,7 @@
 # Notes
 
 ## Open questions about the spec
-- **May a copy lack a *physical* flaw of the print above it?** Taken as yes, since a reel can be scratched after a copy was made from it. The spec only forbids lacking its *copied* flaws.
-- **Does a print on which a flaw is physical "lack" the copied flaw?** Taken as yes. The flaw began there, so that print is never placed below one that has it copied.
-- **What does the inspection list look like?** The spec doesn't say. It's a CSV table, which README.md describes.
+None.
 
 ## Rules that must always hold
 1. Missing footage never counts as evidence that a flaw is absent.
@@ -17,6 +15,8 @@
 9. With no missing footage, every generation is exact and has no such warning.
 
 ## Other rules
+- A copy may lack a *physical* flaw of the print above it, since a reel can be scratched after a copy was made from it.
+- A print on which a flaw is physical lacks the copied flaw, so it's never below one that has it copied.
 - An empty cell is refused, since it could mean absent or missing. A list with any mistake is refused whole, with its line or column, and exit code 1.
 - Findings, print names and scene names ignore case. Two prints can't share a name, but two flaws can.
 - Cells may be separated by commas, semicolons, tabs or bars. Empty rows are skipped.
