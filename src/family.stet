@@ -15,16 +15,27 @@ pub type Family {
 }
   // **No print is placed below one whose copied flaws it demonstrably lacks.**
   claim grouping.respects_copied_flaws(@inspection.flaws, @nodes)
+  // **Every surviving print is in the tree exactly once.**
   claim @places.size == @inspection.prints.size
   claim every print, node in @places { node < @nodes.size and @nodes[node].print == some(print) }
+  claim every at, node in @nodes {
+    if node.print is some(print) { print < @places.size and @places[print] == at }
+  }
 
 pub fn Family.new(take inspection: Inspection) -> Family {
   nodes = grouping.likely_tree(inspection)
-  places: List<NodeId> = List.filled_by(inspection.prints.size, print => {
-    nodes.find_where(node => node.print == some(print)) else panic("every print is in the tree")
-  })
+  places: List<NodeId> = List.filled_by(inspection.prints.size, print => { place_of(nodes, print) })
 
   Family { inspection, nodes, ancestors: ancestors_in(nodes), places }
+}
+
+fn place_of(nodes: [Node], print: PrintId) -> NodeId {
+  proved require grouping.times_placed(nodes, print) == 1
+  claim never panics
+  claim result < nodes.size
+    and every at, node in nodes { (node.print == some(print)) == (at == result) }
+
+  nodes.find_where(node => node.print == some(print)) else never
 }
 
 fn ancestors_in(nodes: [Node]) -> List<List<NodeId>> {

@@ -37,6 +37,14 @@ spec fn parts_within(parts: [Group], prints: [PrintId]) -> Bool {
   }
 }
 
+pub spec fn times_placed(nodes: [Node], print: Int) -> Int {
+  nodes.count(node => node.print is some(each) and each == print)
+}
+
+spec fn times_grouped(parts: [Group], print: PrintId) -> Int {
+  parts.sum(part => part.prints.count_of(print))
+}
+
 spec fn may_head(flaws: [Flaw], head: PrintId, prints: [PrintId]) -> Bool {
   prints.has(head) and every print in prints { not lacks_copied_flaw_of(flaws, print, head) }
 }
@@ -50,6 +58,9 @@ data Fork { head: PrintId?, branches: List<Group> }
 // trust, and passes over each that conflicts with those already taken.
 pub fn likely_tree(inspection: Inspection) -> List<Node> {
   claim respects_copied_flaws(inspection.flaws, result)
+  claim every print: PrintId {
+    times_placed(result, print) == Int(print < inspection.prints.size)
+  }
 
   clues = gather(inspection)
   if arrange(inspection, clues) is some(tree) { return tree }
@@ -74,6 +85,12 @@ fn keep_compatible(inspection: Inspection, candidates: [Clue], edit kept: List<C
 }
 
 fn arrange(inspection: Inspection, clues: [Clue]) -> List<Node>? {
+  claim if result is some(tree) {
+    every print: PrintId {
+      times_placed(tree, print) == Int(print < inspection.prints.size)
+    }
+  }
+
   everything = Group { prints: inspection.print_ids(), open: List.filled_by(clues.size, at => at) }
   grow(inspection, clues, everything)
 }
@@ -83,9 +100,20 @@ fn grow(inspection: Inspection, clues: [Clue], group: Group) -> List<Node>? {
     respects_copied_flaws(inspection.flaws, tree) and nodes_within(tree, group.prints)
   }
 
+  claim if result is some(tree) {
+    every print: PrintId { times_placed(tree, print) == group.prints.count_of(print) }
+  }
+
   fork = try find_fork(inspection, clues, group)
   var below = List<Node>()
-  for branch in fork.branches { below.append(try grow(inspection, clues, branch)) }
+  for at, branch in fork.branches {
+    invariant every print: PrintId {
+      times_placed(below, print) == times_grouped(fork.branches[..at], print)
+    }
+
+    below.append(try grow(inspection, clues, branch))
+  }
+
   [Node { print: fork.head, descendants: below.size }] + below
 }
 
@@ -95,6 +123,13 @@ fn find_fork(inspection: Inspection, clues: [Clue], group: Group) -> Fork? {
   claim if result is some(fork) { parts_within(fork.branches, group.prints) }
   claim if result is some(fork) and fork.head is some(head) {
     may_head(inspection.flaws, head, group.prints)
+  }
+
+  claim if result is some(fork) {
+    every print: PrintId {
+      Int(fork.head == some(print)) + times_grouped(fork.branches, print)
+        == group.prints.count_of(print)
+    }
   }
 
   open = group.open.filter(at => not suits_lost_head(clues[at], group))
@@ -128,11 +163,22 @@ fn branches_under(
     parts_within(copies, group.prints) and may_head(inspection.flaws, head, group.prints)
   }
 
+  claim if result is some(copies) {
+    every print: PrintId {
+      Int(head == print) + times_grouped(copies, print) == group.prints.count_of(print)
+    }
+  }
+
   if not group.prints.all(print => inspection.may_descend(print, head)) { return none }
   if group.open.any(at => clues[at].findings[head] is :copied) { return none }
 
   var branches = List<Group>(), later = group
   while later.prints.size > 1 {
+    invariant later.prints.has(head)
+    invariant every print: PrintId {
+      later.prints.count_of(print) + times_grouped(branches, print) == group.prints.count_of(print)
+    }
+
     open = later.open.filter(at => {
       not (clues[at].may_begin_on(head) and clues[at].is_lacked_by_none(later.prints))
     })
@@ -169,6 +215,7 @@ fn sole_late_copy(clues: [Clue], parts: [Group], head: PrintId) -> Size? {
 // Separates the prints into the smallest groups that keep each open clue's bearers together.
 fn split(clues: [Clue], prints: [PrintId], open: [Size]) -> List<Group> {
   claim parts_within(result, prints)
+  claim every print: PrintId { times_grouped(result, print) == prints.count_of(print) }
 
   var tied = graph.UnionFind.new()
   for at in open {

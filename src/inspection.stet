@@ -85,7 +85,11 @@ pub fn Inspection.may_descend(self, lower: PrintId, upper: PrintId) -> Bool {
   @descents[lower][upper]
 }
 
-pub fn Inspection.print_ids(self) -> List<PrintId> { List.filled_by(@prints.size, print => print) }
+pub fn Inspection.print_ids(self) -> List<PrintId> {
+  claim every print: PrintId { result.count_of(print) == Int(print < @prints.size) }
+
+  List.filled_by(@prints.size, print => print)
+}
 
 pub fn Inspection.flaws_by_scene(self) -> List<List<FlawId>> {
   claim result.size == @scenes.size
