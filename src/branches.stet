@@ -1,5 +1,6 @@
 // Which branches of the tree are open, and which node is selected.
 import ./family { Family, NodeId }
+import ./grouping { is_above }
 
 // The selected node is never inside a closed branch.
 pub type Branches { open: Set<NodeId>, pub readonly selected: NodeId }
@@ -10,10 +11,25 @@ pub fn Branches.is_closed(self, family: Family, node: NodeId) -> Bool {
   family.nodes[node].descendants > 0 and not @open.has(node)
 }
 
+spec fn Branches.is_on_show(self, family: Family, node: Int) -> Bool {
+  every above in 0..family.nodes.size {
+    if is_above(family.nodes, above, node) { @open.has(above) }
+  }
+}
+
 // The nodes on show, from the top of the screen down.
 pub fn Branches.rows(self, family: Family) -> List<NodeId> {
+  // A node has one row if all the branches that it's inside are open, and otherwise has none.
+  claim every node in 0..family.nodes.size { result.has(node) == @is_on_show(family, node) }
+  claim every later in 0..result.size {
+    every earlier in 0..later { result[earlier] < result[later] }
+  }
+
   var rows = List<NodeId>(), node: NodeId = 0
   while node < family.nodes.size {
+    invariant @is_on_show(family, node) and every row in rows { row < node }
+    invariant every done in 0..node { rows.has(done) == @is_on_show(family, done) }
+
     rows.push(node)
     node = if @is_closed(family, node) { family.end(node) } else { node + 1 }
   }

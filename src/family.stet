@@ -1,6 +1,6 @@
 // The likely family tree of an inspection's prints, and how to get around in it.
-import ./grouping { Node }
-import ./inspection { Flaw, Finding, Inspection, PrintId }
+import ./grouping { Node, is_above, is_child, is_one_tree }
+import ./inspection { Flaw, Finding, Inspection, PrintId, lacks_copied_flaw_of }
 
 // A position in a Family's `nodes`. The top of the tree is 0.
 pub type NodeId = Size
@@ -13,14 +13,32 @@ pub type Family {
   // The node of each print.
   pub readonly places: List<NodeId>,
 }
+  claim is_one_tree(@nodes)
+  claim @ancestors.size == @nodes.size
+    and every node, line in @ancestors { is_line_to(@nodes, line, node) }
   // **No print is placed below one whose copied flaws it demonstrably lacks.**
   claim grouping.respects_copied_flaws(@inspection.flaws, @nodes)
+  claim every node, line in @ancestors {
+    every above in line {
+      if @nodes[node].print is some(lower) and @nodes.get(above)?.print is some(upper) {
+        not lacks_copied_flaw_of(@inspection.flaws, lower, upper)
+      }
+    }
+  }
   // **Every surviving print is in the tree exactly once.**
   claim @places.size == @inspection.prints.size
   claim every print, node in @places { node < @nodes.size and @nodes[node].print == some(print) }
   claim every at, node in @nodes {
     if node.print is some(print) { print < @places.size and @places[print] == at }
   }
+
+// The line has just the nodes that are above this one, from the top down.
+pub spec fn is_line_to(nodes: [Node], line: [NodeId], node: Int) -> Bool {
+  (every above: NodeId { line.has(above) == is_above(nodes, above, node) })
+    and every later in 0..line.size {
+      every earlier in 0..later { line[earlier] < line[later] }
+    }
+}
 
 pub fn Family.new(take inspection: Inspection) -> Family {
   nodes = grouping.likely_tree(inspection)
@@ -39,8 +57,21 @@ fn place_of(nodes: [Node], print: PrintId) -> NodeId {
 }
 
 fn ancestors_in(nodes: [Node]) -> List<List<NodeId>> {
+  claim result.size == nodes.size and every node, line in result { is_line_to(nodes, line, node) }
+
   var ancestors = List<List<NodeId>>(), path = List<NodeId>()
   for node in 0..nodes.size {
+    invariant ancestors.size == node
+      and every done, line in ancestors { is_line_to(nodes, line, done) }
+    invariant every above in path { above < node }
+    invariant every above in 0..node {
+      if is_above(nodes, above, node) { path.has(above) }
+    }
+
+    invariant every later in 0..path.size {
+      every earlier in 0..later { path[earlier] < path[later] }
+    }
+
     path.retain(above => node <= above + nodes[above].descendants)
     ancestors.push(path)
     path.push(node)
@@ -52,11 +83,24 @@ fn ancestors_in(nodes: [Node]) -> List<List<NodeId>> {
 // The first node after this one's descendants.
 pub fn Family.end(self, node: NodeId) -> NodeId { node + 1 + @nodes[node].descendants }
 
-pub fn Family.parent(self, node: NodeId) -> NodeId? { @ancestors[node].last() }
+pub fn Family.parent(self, node: NodeId) -> NodeId? {
+  claim (result is none) == (node == 0)
+  claim if result is some(parent) { is_child(@nodes, parent, node) }
+
+  @ancestors[node].last()
+}
 
 pub fn Family.children(self, node: NodeId) -> List<NodeId> {
+  claim every child: NodeId { result.has(child) == is_child(@nodes, node, child) }
+
   var children = List<NodeId>(), child = node + 1
   while child < @end(node) {
+    invariant node < child
+      and every between in node + 1..child { not is_above(@nodes, between, child) }
+    invariant every each: NodeId {
+      children.has(each) == (each < child and is_child(@nodes, node, each))
+    }
+
     children.push(child)
     child = @end(child)
   }
@@ -66,6 +110,12 @@ pub fn Family.children(self, node: NodeId) -> List<NodeId> {
 
 // The surviving prints at this node and below it.
 pub fn Family.prints_in(self, branch: NodeId) -> List<PrintId> {
+  claim every print: PrintId {
+    result.has(print)
+      == (print < @places.size
+        and (@places[print] == branch or is_above(@nodes, branch, @places[print])))
+  }
+
   @prints_among(branch, @end(branch))
 }
 

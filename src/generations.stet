@@ -59,6 +59,11 @@ pub fn count_generations(family: Family, traces: [Trace]) -> List<Generation> {
   damage = family.inspection.physical_flaws_by_print()
   var generations = List<Generation>()
   for node in 0..family.nodes.size {
+    invariant generations.size == node
+    invariant every done, generation in generations {
+      every host in generation.maybe_under { may_be_under(family, done, host) }
+    }
+
     var maybe_under = possible_sources(family, traces, damage, node), most = 0
     if family.parent(node) is some(parent) {
       maybe_under.append(possible_hosts(family, marks, node, parent))
@@ -99,6 +104,8 @@ fn possible_sources(
   damage: [List<FlawId>],
   node: NodeId,
 ) -> List<NodeId> {
+  claim every host in result { may_be_under(family, node, host) }
+
   print = family.nodes[node].print else return []
   inspection = family.inspection
 

@@ -12,6 +12,30 @@ import ./inspection { Flaw, Inspection, PrintId, lacks_copied_flaw_of }
 // they were made, as far as its physical flaws tell.
 pub data Node { print: PrintId?, descendants: Size }
 
+pub spec fn is_above(nodes: [Node], upper: Int, lower: Int) -> Bool {
+  0 <= upper < nodes.size and upper < lower <= upper + nodes[upper].descendants
+}
+
+pub spec fn is_child(nodes: [Node], parent: Int, child: Int) -> Bool {
+  is_above(nodes, parent, child)
+    and every between in parent + 1..child { not is_above(nodes, between, child) }
+}
+
+// The first node is above all the others, and no branch runs past the end of one that it begins in.
+pub spec fn is_one_tree(nodes: [Node]) -> Bool {
+  nodes.size > 0 and nodes[0].descendants == nodes.size - 1 and is_nested(nodes)
+}
+
+spec fn is_nested(nodes: [Node]) -> Bool {
+  every upper in 0..nodes.size {
+    upper + nodes[upper].descendants < nodes.size and every lower in upper + 1..nodes.size {
+      if lower <= upper + nodes[upper].descendants {
+        lower + nodes[lower].descendants <= upper + nodes[upper].descendants
+      }
+    }
+  }
+}
+
 // No print is below one whose copied flaws it lacks.
 pub spec fn respects_copied_flaws(flaws: [Flaw], nodes: [Node]) -> Bool {
   every above in 0..nodes.size {
@@ -57,7 +81,7 @@ data Fork { head: PrintId?, branches: List<Group> }
 // Returns a tree that explains every clue if there is one. Otherwise it takes the clues in order of
 // trust, and passes over each that conflicts with those already taken.
 pub fn likely_tree(inspection: Inspection) -> List<Node> {
-  claim respects_copied_flaws(inspection.flaws, result)
+  claim is_one_tree(result) and respects_copied_flaws(inspection.flaws, result)
   claim every print: PrintId {
     times_placed(result, print) == Int(print < inspection.prints.size)
   }
@@ -96,6 +120,7 @@ fn arrange(inspection: Inspection, clues: [Clue]) -> List<Node>? {
 }
 
 fn grow(inspection: Inspection, clues: [Clue], group: Group) -> List<Node>? {
+  claim if result is some(tree) { is_one_tree(tree) }
   claim if result is some(tree) {
     respects_copied_flaws(inspection.flaws, tree) and nodes_within(tree, group.prints)
   }
@@ -107,6 +132,7 @@ fn grow(inspection: Inspection, clues: [Clue], group: Group) -> List<Node>? {
   fork = try find_fork(inspection, clues, group)
   var below = List<Node>()
   for at, branch in fork.branches {
+    invariant is_nested(below)
     invariant every print: PrintId {
       times_placed(below, print) == times_grouped(fork.branches[..at], print)
     }
