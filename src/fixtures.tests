@@ -72,6 +72,11 @@ pub fn jumbled_list(seed: u64) -> Inspection {
   inspection_of(reels)
 }
 
+// One list of each kind.
+pub fn drawn_lists(seed: u64) -> List<Inspection> {
+  [true_history(seed), misread_history(seed), jumbled_list(seed)]
+}
+
 // Acts out a history in which reels are copied and scratched in any order. Then some reels are
 // lost, and some footage from the rest.
 fn surviving_reels(seed: u64) -> List<List<Finding>> {

@@ -1,4 +1,4 @@
-import ./fixtures { jumbled_list, list_of, misread_history, true_history }
+import ./fixtures { drawn_lists, list_of, misread_history }
 import ./inspection { Finding, Inspection }
 import ./study { Study }
 
@@ -91,10 +91,6 @@ test "a node is always in a later generation than its parent" (seed: u64) {
       expect study.generations[parent].most < generation.most
     }
   }
-}
-
-fn drawn_lists(seed: u64) -> List<Inspection> {
-  [true_history(seed), misread_history(seed), jumbled_list(seed)]
 }
 
 fn with_finding(list: Inspection, flaw: FlawId, print: PrintId, finding: Finding) -> Inspection {
