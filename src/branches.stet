@@ -1,6 +1,6 @@
 // Which branches of the tree are open, and which node is selected.
 import ./family { Family, NodeId }
-import ./grouping { is_above }
+import ./trees { is_above }
 
 // The selected node is never inside a closed branch.
 pub type Branches { open: Set<NodeId>, pub readonly selected: NodeId }

@@ -1,6 +1,7 @@
 // The likely family tree of an inspection's prints, and how to get around in it.
-import ./grouping { Node, is_above, is_child, is_one_tree }
+import ./grouping
 import ./inspection { Flaw, Finding, Inspection, PrintId, lacks_copied_flaw_of }
+import ./trees { Node, is_above, is_child, is_one_tree, respects_copied_flaws, times_placed }
 
 // A position in a Family's `nodes`. The top of the tree is 0.
 pub type NodeId = Size
@@ -17,7 +18,7 @@ pub type Family {
   claim @ancestors.size == @nodes.size
     and every node, line in @ancestors { is_line_to(@nodes, line, node) }
   // **No print is placed below one whose copied flaws it demonstrably lacks.**
-  claim grouping.respects_copied_flaws(@inspection.flaws, @nodes)
+  claim respects_copied_flaws(@inspection.flaws, @nodes)
   claim every node, line in @ancestors {
     every above in line {
       if @nodes[node].print is some(lower) and @nodes.get(above)?.print is some(upper) {
@@ -48,7 +49,7 @@ pub fn Family.new(take inspection: Inspection) -> Family {
 }
 
 fn place_of(nodes: [Node], print: PrintId) -> NodeId {
-  proved require grouping.times_placed(nodes, print) == 1
+  proved require times_placed(nodes, print) == 1
   claim never panics
   claim result < nodes.size
     and every at, node in nodes { (node.print == some(print)) == (at == result) }

@@ -1,8 +1,8 @@
 // Inspection lists for the tests, and a short way to write a tree.
 import random
-import ./grouping { Node }
 import ./inspection { Finding, Flaw, Inspection }
 import ./sheet
+import ./trees { Node }
 
 const sample_file: [u8] = embed "../samples/harbour-light.csv"
 

@@ -6,48 +6,7 @@
 import graph
 import ./clues { Clue, by_trust, gather }
 import ./inspection { Flaw, Inspection, PrintId, lacks_copied_flaw_of }
-
-// A surviving print, or a lost source if `print` is none. A tree is a list of these, in which each
-// is followed at once by its descendants. A surviving print's copies come in the order in which
-// they were made, as far as its physical flaws tell.
-pub data Node { print: PrintId?, descendants: Size }
-
-pub spec fn is_above(nodes: [Node], upper: Int, lower: Int) -> Bool {
-  0 <= upper < nodes.size and upper < lower <= upper + nodes[upper].descendants
-}
-
-pub spec fn is_child(nodes: [Node], parent: Int, child: Int) -> Bool {
-  is_above(nodes, parent, child)
-    and every between in parent + 1..child { not is_above(nodes, between, child) }
-}
-
-// The first node is above all the others, and no branch runs past the end of one that it begins in.
-pub spec fn is_one_tree(nodes: [Node]) -> Bool {
-  nodes.size > 0 and nodes[0].descendants == nodes.size - 1 and is_nested(nodes)
-}
-
-spec fn is_nested(nodes: [Node]) -> Bool {
-  every upper in 0..nodes.size {
-    upper + nodes[upper].descendants < nodes.size and every lower in upper + 1..nodes.size {
-      if lower <= upper + nodes[upper].descendants {
-        lower + nodes[lower].descendants <= upper + nodes[upper].descendants
-      }
-    }
-  }
-}
-
-// No print is below one whose copied flaws it lacks.
-pub spec fn respects_copied_flaws(flaws: [Flaw], nodes: [Node]) -> Bool {
-  every above in 0..nodes.size {
-    above + nodes[above].descendants < nodes.size and every below in above + 1..nodes.size {
-      if below <= above + nodes[above].descendants
-          and nodes[above].print is some(upper)
-          and nodes[below].print is some(lower) {
-        not lacks_copied_flaw_of(flaws, lower, upper)
-      }
-    }
-  }
-}
+import ./trees { Node, is_nested, is_one_tree, respects_copied_flaws, times_placed }
 
 spec fn nodes_within(nodes: [Node], prints: [PrintId]) -> Bool {
   every node in nodes {
@@ -59,10 +18,6 @@ spec fn parts_within(parts: [Group], prints: [PrintId]) -> Bool {
   every part in parts {
     every print in part.prints { prints.has(print) }
   }
-}
-
-pub spec fn times_placed(nodes: [Node], print: Int) -> Int {
-  nodes.count(node => node.print is some(each) and each == print)
 }
 
 spec fn times_grouped(parts: [Group], print: PrintId) -> Int {
