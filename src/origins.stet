@@ -1,6 +1,9 @@
 // Traces each flaw to where it began in the tree, and finds the prints that contradict that.
+part proofs/origins
+
 import ./family { Family, NodeId }
 import ./inspection { Finding, Flaw, PrintId }
+import ./trees { Node, accounts_for, contradicts, fits, is_accident, seen_at }
 
 // A flaw began on `source`, and was printed into the nodes from `first` up to `end`. Those are all
 // of a lost source's descendants. A surviving print's earlier copies may have escaped it.
@@ -35,6 +38,40 @@ spec fn is_expected(finding: Finding, origin: Origin?, node: Int) -> Bool {
   }
 }
 
+// A flaw begins on a print where it's physical. If there's none, it begins where nobody can look.
+spec fn may_begin(nodes: [Node], findings: [Finding], source: Int, first: Int) -> Bool {
+  is_accident(nodes, source, first)
+    and seen_at(nodes, findings, source)
+      == if findings.has(:physical) { :physical } else { :missing }
+}
+
+spec fn is_possible(nodes: [Node], findings: [Finding], origin: Origin) -> Bool {
+  may_begin(nodes, findings, origin.source, origin.first)
+    and origin.end == origin.source + 1 + nodes[origin.source].descendants
+}
+
+// An origin also has to account for at least one print that shows the flaw.
+spec fn is_contender(nodes: [Node], findings: [Finding], origin: Origin) -> Bool {
+  is_possible(nodes, findings, origin)
+    and (findings.has(:physical)
+      or any node in origin.first..origin.end { seen_at(nodes, findings, node) is :copied })
+}
+
+spec fn misfit_count(nodes: [Node], findings: [Finding], origin: Origin, end: Int) -> Int {
+  range_list(0, end).count(node => not fits(nodes, findings, origin.source, origin.first, node))
+}
+
+// No contender is contradicted by fewer prints, and there's no origin only if there's no contender.
+spec fn is_best(nodes: [Node], findings: [Finding], chosen: Origin?) -> Bool {
+  (if chosen is some(origin) { is_contender(nodes, findings, origin) }) and every other: Origin {
+    if is_contender(nodes, findings, other) {
+      chosen is some(origin)
+        and misfit_count(nodes, findings, origin, nodes.size)
+          <= misfit_count(nodes, findings, other, nodes.size)
+    }
+  }
+}
+
 pub fn trace_flaw(family: Family, flaw: Flaw) -> Trace {
   require flaw.findings.size == family.places.size
 
@@ -47,7 +84,14 @@ pub fn trace_flaw(family: Family, flaw: Flaw) -> Trace {
     result.misfits().has(print) == not is_expected(finding, result.origin, family.places[print])
   }
 
+  claim is_best(family.nodes, flaw.findings, result.origin)
+
+  // **A flaw that some print shows is a contradiction exactly when no accident in the tree explains
+  // it.**
+  claim result.is_contradiction() == contradicts(family.nodes, flaw.findings)
+
   origin = likeliest_origin(family, flaw)
+  proof best_fits_if_any_does(family, flaw.findings, origin)
   Trace {
     origin,
     lackers: flaw.prints_with(:absent).filter(print => reaches(origin, family.places[print])),
@@ -62,12 +106,29 @@ fn reaches(origin: Origin?, node: NodeId) -> Bool { origin is some(known) and kn
 // Chooses the origin that the fewest prints contradict. Among those it takes the one that explains
 // the most copies, and then the one that supposes the least about missing footage.
 fn likeliest_origin(family: Family, flaw: Flaw) -> Origin? {
+  claim is_best(family.nodes, flaw.findings, result)
+
   copied = running_counts(family, flaw, :copied)
   absent = running_counts(family, flaw, :absent)
   has_holder = flaw.findings.has(:physical)
 
   var ranked = List<((Int, Int, Int), Origin)>()
-  for origin in possible_origins(family, flaw, has_holder) {
+  origins = possible_origins(family, flaw, has_holder)
+  for at, origin in origins {
+    invariant every entry in ranked {
+      is_contender(family.nodes, flaw.findings, entry.1)
+        and misfit_count(family.nodes, flaw.findings, entry.1, family.nodes.size)
+          == entry.0.0 + unexplained(family.nodes, flaw.findings)
+    }
+
+    invariant every done in origins[..at] {
+      if is_contender(family.nodes, flaw.findings, done) {
+        any entry in ranked { entry.1 == done }
+      }
+    }
+
+    proof misfits_add_up(family.nodes, flaw.findings, origin, family.nodes.size)
+    proof count_grows(family.nodes, flaw.findings, :copied, origin.first, origin.end)
     explained = copied[origin.end] - copied[origin.first]
     lacking = absent[origin.end] - absent[origin.first]
     if has_holder or explained > 0 {
@@ -79,13 +140,35 @@ fn likeliest_origin(family: Family, flaw: Flaw) -> Origin? {
 }
 
 fn possible_origins(family: Family, flaw: Flaw, has_holder: Bool) -> List<Origin> {
+  proved require has_holder == flaw.findings.has(:physical)
+  claim every origin: Origin {
+    result.has(origin) == is_possible(family.nodes, flaw.findings, origin)
+  }
+
   var origins = List<Origin>()
   for source in 0..family.nodes.size {
+    invariant every origin: Origin {
+      origins.has(origin)
+        == (origin.source < source and is_possible(family.nodes, flaw.findings, origin))
+    }
+
     end = family.end(source)
     match (family.finding_at(source, flaw), has_holder) {
       (none, false) => origins.push(Origin { source, first: source + 1, end })
       (some(:physical), _) | (some(:missing), false) => {
-        for first in family.children(source) + [end] { origins.push(Origin { source, first, end }) }
+        firsts = family.children(source) + [end]
+        spec before = origins
+        for at, first in firsts {
+          invariant every origin: Origin {
+            origins.has(origin)
+              == (before.has(origin)
+                or (origin.source == source
+                  and origin.end == end
+                  and firsts[..at].has(origin.first)))
+          }
+
+          origins.push(Origin { source, first, end })
+        }
       }
       else => {}
     }
@@ -96,6 +179,12 @@ fn possible_origins(family: Family, flaw: Flaw, has_holder: Bool) -> List<Origin
 
 // For each node, and for the end of the tree, how many nodes before it have this finding.
 fn running_counts(family: Family, flaw: Flaw, wanted: Finding) -> List<Int> {
+  proved require wanted is not :missing
+  claim result.size == family.nodes.size + 1
+  claim every end, count in result {
+    count == count_before(family.nodes, flaw.findings, wanted, end)
+  }
+
   var counts: List<Int> = [0]
   for node in 0..family.nodes.size {
     counts.push(counts[node] + if family.finding_at(node, flaw) == some(wanted) { 1 } else { 0 })

@@ -1,5 +1,5 @@
 // A tree as a list of nodes, and the terms in which claims speak of one.
-import ./inspection { Flaw, PrintId, lacks_copied_flaw_of }
+import ./inspection { Finding, Flaw, PrintId, lacks_copied_flaw_of }
 
 // A surviving print, or a lost source if `print` is none. A tree is a list of these, in which each
 // is followed at once by its descendants. A surviving print's copies come in the order in which
@@ -45,4 +45,48 @@ pub spec fn respects_copied_flaws(flaws: [Flaw], nodes: [Node]) -> Bool {
 
 pub spec fn times_placed(nodes: [Node], print: Int) -> Int {
   nodes.count(node => node.print is some(each) and each == print)
+}
+
+// An accident damages `source` before its copy `first` is made, or after all of its copies if
+// `first` is the end of its branch. A lost source is only ever damaged before its first copy.
+pub spec fn is_accident(nodes: [Node], source: Int, first: Int) -> Bool {
+  0 <= source < nodes.size
+    and if nodes[source].print is none {
+      first == source + 1
+    } else {
+      is_child(nodes, source, first) or first == source + 1 + nodes[source].descendants
+    }
+}
+
+// What that accident leaves on a node.
+pub spec fn left_by(nodes: [Node], source: Int, first: Int, node: Int) -> Finding {
+  if node == source { return :physical }
+  if node >= first and is_above(nodes, source, node) { :copied } else { :absent }
+}
+
+// A lost source is like a print with all of its footage missing.
+pub spec fn seen_at(nodes: [Node], findings: [Finding], node: Int) -> Finding {
+  print = nodes.get(node)?.print else return :missing
+  findings.get(print) else :missing
+}
+
+pub spec fn fits(nodes: [Node], findings: [Finding], source: Int, first: Int, node: Int) -> Bool {
+  seen = seen_at(nodes, findings, node)
+  seen is :missing or seen == left_by(nodes, source, first, node)
+}
+
+pub spec fn accounts_for(nodes: [Node], findings: [Finding], source: Int, first: Int) -> Bool {
+  is_accident(nodes, source, first)
+    and every node in 0..nodes.size { fits(nodes, findings, source, first, node) }
+}
+
+// One accident, somewhere in the tree, would have left every print as it was found.
+pub spec fn explains(nodes: [Node], findings: [Finding]) -> Bool {
+  any source in 0..nodes.size {
+    any first in 0..nodes.size + 1 { accounts_for(nodes, findings, source, first) }
+  }
+}
+
+pub spec fn contradicts(nodes: [Node], findings: [Finding]) -> Bool {
+  (findings.has(:physical) or findings.has(:copied)) and not explains(nodes, findings)
 }
