@@ -4,11 +4,33 @@ import ./inspection { Finding, Flaw, FlawId, PrintId }
 import ./prose { Line, add_section }
 import ./study { Study }
 
+spec fn is_involved(study: Study, id: FlawId, print: PrintId) -> Bool {
+  require id < study.traces.size
+
+  match study.family.inspection.flaws[id].findings.get(print) {
+    some(:physical | :copied) => true
+    some(:absent) => study.traces[id].origin is some(origin)
+      and origin.first <= study.family.places[print] < origin.end
+    some(:missing) | none => false
+  }
+}
+
 // The prints that don't fit, and then the others that show the flaw.
 pub fn prints_involved(study: Study, id: FlawId) -> List<PrintId> {
+  // **Each print that shows the flaw, or that should and doesn't, is named once, and no other is.**
+  claim every print: PrintId { result.count_of(print) == Int(is_involved(study, id, print)) }
+
   flaw = study.family.inspection.flaws[id]
   var prints = study.traces[id].misfits()
-  for print in flaw.prints_with(:physical) + flaw.prints_with(:copied) { prints.push_unique(print) }
+  bearers = flaw.prints_with(:physical) + flaw.prints_with(:copied)
+  for at, print in bearers {
+    invariant every each: PrintId {
+      prints.count_of(each) == Int(study.traces[id].misfits().has(each) or bearers[..at].has(each))
+    }
+
+    prints.push_unique(print)
+  }
+
   prints
 }
 

@@ -1,4 +1,4 @@
-import ./fixtures { list_of, sample }
+import ./fixtures { drawn_lists, list_of, sample }
 
 test "the sample's two misreadings are listed, with their prints" {
   study = Study.new(sample())
@@ -35,4 +35,31 @@ test "damage on two reels, and a copy that seems too early, are explained" {
     .has(:warning("It's physical on B too, and it can't have begun on both."))
   expect reasons(Study.new(list_of("pccc pacc paac pcaa")), 3)
     .has(:warning("B has it, yet seems to have been made before the damage."))
+}
+
+test "the reasons name each print that doesn't fit, and the rest gives every finding" (seed: u64) {
+  for list in drawn_lists(seed) {
+    study = Study.new(list)
+    for id in study.contradictions(none) {
+      var blamed = List<PrintId>(), reported = List<(PrintId, Finding)>()
+      for line in explain(study, id) {
+        if line is :warning(text) { blamed.push(prints_named(list.prints, text)[0]) }
+        if line is :item(text) {
+          finding = Finding.all.first_where(each => text.lower_ascii().contains(each.name))
+            else panic("an item gives a finding")
+          for print in prints_named(list.prints, text) { reported.push((print, finding)) }
+        }
+      }
+
+      traced = study.traces[id]
+      expect blamed.sorted() == if traced.origin is none { [] } else { traced.misfits().sorted() }
+      expect reported.sorted_by(((print, _)) => print)
+        == list.print_ids().map(print => (print, list.flaws[id].findings[print]))
+    }
+  }
+}
+
+fn prints_named(prints: [Text], text: Str) -> List<PrintId> {
+  text.words()
+    .filter_map(word => prints.find_where(name => name == word.trim_suffix(",").trim_suffix(".")))
 }

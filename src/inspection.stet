@@ -32,6 +32,7 @@ pub fn Flaw.is_in(self, scene: SceneId?) -> Bool { scene is none or scene == som
 
 pub fn Flaw.prints_with(self, wanted: Finding) -> List<PrintId> {
   claim every print: PrintId { result.has(print) == (@findings.get(print) == some(wanted)) }
+  claim every print: PrintId { result.count_of(print) <= 1 }
 
   var prints = List<PrintId>()
   for print, finding in @findings {

@@ -72,6 +72,20 @@ spec fn is_best(nodes: [Node], findings: [Finding], chosen: Origin?) -> Bool {
   }
 }
 
+// The trace calls the flaw a contradiction exactly when it is one, and names each misfit once.
+pub spec fn is_trace_of(family: Family, findings: [Finding], traced: Trace) -> Bool {
+  misfits = traced.rivals + traced.strays + traced.lackers
+  findings.size == family.places.size
+    and (misfits.size > 0) == contradicts(family.nodes, findings)
+    and (if traced.origin is some(origin) { is_contender(family.nodes, findings, origin) })
+    and every print: PrintId {
+      misfits.count_of(print) == Int(
+        print < findings.size
+          and not is_expected(findings[print], traced.origin, family.places[print])
+      )
+    }
+}
+
 pub fn trace_flaw(family: Family, flaw: Flaw) -> Trace {
   require flaw.findings.size == family.places.size
 
@@ -85,10 +99,7 @@ pub fn trace_flaw(family: Family, flaw: Flaw) -> Trace {
   }
 
   claim is_best(family.nodes, flaw.findings, result.origin)
-
-  // **A flaw that some print shows is a contradiction exactly when no accident in the tree explains
-  // it.**
-  claim result.is_contradiction() == contradicts(family.nodes, flaw.findings)
+  claim is_trace_of(family, flaw.findings, result)
 
   origin = likeliest_origin(family, flaw)
   proof best_fits_if_any_does(family, flaw.findings, origin)

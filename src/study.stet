@@ -2,7 +2,8 @@
 import ./family { Family }
 import ./generations { Generation, count_generations }
 import ./inspection { FlawId, Inspection, PrintId, SceneId }
-import ./origins { Trace, trace_flaw }
+import ./origins { Trace, is_trace_of, trace_flaw }
+import ./trees { contradicts }
 
 pub type Study {
   pub readonly family: Family,
@@ -11,6 +12,9 @@ pub type Study {
 }
   claim @traces.size == @family.inspection.flaws.size
   claim every id, traced in @traces { traced == trace_flaw(@family, @family.inspection.flaws[id]) }
+  claim every id, traced in @traces {
+    is_trace_of(@family, @family.inspection.flaws[id].findings, traced)
+  }
 
 pub fn Study.new(take inspection: Inspection) -> Study {
   family = Family.new(inspection)
@@ -29,8 +33,24 @@ pub fn Study.contradictions(self, scene: SceneId?) -> List<FlawId> {
         and (scene is none or scene == some(@family.inspection.flaws[id].scene)))
   }
 
+  // **A flaw is listed exactly when it contradicts the tree.**
+  claim every id, flaw in @family.inspection.flaws {
+    result.has(id)
+      == (contradicts(@family.nodes, flaw.findings)
+        and (scene is none or scene == some(flaw.scene)))
+  }
+
   var flaws = List<FlawId>()
   for id, traced in @traces {
+    invariant every listed in flaws { listed < id }
+    invariant every done, flaw in @family.inspection.flaws[..id] {
+      flaws.has(done)
+        == (contradicts(@family.nodes, flaw.findings)
+          and (scene is none or scene == some(flaw.scene)))
+    }
+
+    prove traced.is_contradiction()
+      == contradicts(@family.nodes, @family.inspection.flaws[id].findings)
     if traced.is_contradiction() and @family.inspection.flaws[id].is_in(scene) { flaws.push(id) }
   }
 

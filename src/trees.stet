@@ -87,6 +87,8 @@ pub spec fn explains(nodes: [Node], findings: [Finding]) -> Bool {
   }
 }
 
+// Some print shows the flaw, and no accident in the tree explains it.
 pub spec fn contradicts(nodes: [Node], findings: [Finding]) -> Bool {
+  opaque
   (findings.has(:physical) or findings.has(:copied)) and not explains(nodes, findings)
 }

@@ -1,6 +1,6 @@
 // A Session runs the view with no terminal.
 import extra/tui { Frame }
-import ./fixtures { list_of, misread_history, sample }
+import ./fixtures { jumbled_list, list_of, misread_history, sample }
 
 const up = "\x1b[A"
 const down = "\x1b[B"
@@ -74,6 +74,22 @@ test "c lists the contradictions with their prints, and t goes back" {
   expect screen.contains("Grease pencil cross") and screen.contains("  Amsterdam and Wellington")
   expect screen.contains("It's physical on Amsterdam too")
   expect selected_after("ct{down}").contains("Paris")
+}
+
+test "every contradiction is on the screen, above its prints" (seed: u64) {
+  list = jumbled_list(seed)
+  study = Study.new(list)
+  var expected = List<Text>()
+  for id in study.contradictions(none) {
+    expected.push(list.flaw_label(id))
+    expected.push(list.names(contradictions.prints_involved(study, id)))
+  }
+
+  screen = frame_after(study, "c").text()
+  expect screen.contains("Contradictions ({expected.size / 2})")
+  if expected.is_empty() { expected.push("No flaw contradicts the tree.") }
+  left_side = screen.lines().filter_map(line => line.split_text("│").get(1)?.trim())
+  expect left_side.filter(row => not row.is_empty()).join("\n") == expected.join("\n")
 }
 
 test "Enter on a contradiction opens the tree at a print that doesn't fit" {
