@@ -3,9 +3,12 @@
 // The tree puts a print as high as its flaws allow, so one with missing footage may really belong
 // lower down. Taking its depth at face value would count that footage as clean, so a generation is
 // a range.
+part proofs/generations
+
 import ./family { Family, NodeId }
-import ./inspection { FlawId, PrintId, lacks_copied_flaw_of }
-import ./origins { Origin, Trace }
+import ./inspection { Finding, FlawId, PrintId, is_damage_of, lacks_copied_flaw_of }
+import ./origins { Origin, Trace, are_traces_of }
+import ./trees { contradicts, explains, is_above, seen_at }
 
 pub data Generation {
   least: Size,
@@ -34,9 +37,49 @@ spec fn ends_below(family: Family, most: Int, hosts: [NodeId]) -> Bool {
   }
 }
 
+// It has one of `print`'s physical flaws copied, and that flaw fits the tree.
+spec fn is_known_copy(family: Family, each: Int, print: Int) -> Bool {
+  opaque
+  any flaw in family.inspection.flaws {
+    flaw.findings.get(print) is some(:physical)
+      and flaw.findings.get(each) is some(:copied)
+      and not contradicts(family.nodes, flaw.findings)
+  }
+}
+
+// README.md's rule: `lower` is missing a spot where `upper` has a physical flaw, and neither it nor
+// a known copy of it lacks one of `upper`'s copied flaws.
+pub spec fn may_be_copy_of(family: Family, lower: Int, upper: Int) -> Bool {
+  opaque
+  flaws = family.inspection.flaws
+  (any flaw in flaws {
+    flaw.findings.get(upper) is some(:physical) and flaw.findings.get(lower) is some(:missing)
+  })
+    and not lacks_copied_flaw_of(flaws, lower, upper)
+    and every each in 0..family.places.size {
+      if is_known_copy(family, each, lower) { not lacks_copied_flaw_of(flaws, each, upper) }
+    }
+}
+
+spec fn is_possible_source(family: Family, node: Int, host: Int) -> Bool {
+  opaque
+  family.nodes.get(node)?.print is some(lower)
+    and family.nodes.get(host)?.print is some(upper)
+    and may_be_copy_of(family, lower, upper)
+    and not is_above(family.nodes, host, node)
+}
+
 // Returns the generation of each node. The top's begins at 0.
 pub fn count_generations(family: Family, traces: [Trace]) -> List<Generation> {
+  proved require are_traces_of(family, traces)
   claim result.size == family.nodes.size
+
+  // **A warning names every print that missing footage may hide as a source.**
+  claim every node, generation in result {
+    every host: NodeId {
+      if is_possible_source(family, node, host) { generation.maybe_under.has(host) }
+    }
+  }
 
   // **No print is said to belong under one whose copied flaws it demonstrably lacks.**
   claim every node, generation in result {
@@ -60,6 +103,12 @@ pub fn count_generations(family: Family, traces: [Trace]) -> List<Generation> {
   var generations = List<Generation>()
   for node in 0..family.nodes.size {
     invariant generations.size == node
+    invariant every done, generation in generations {
+      every host: NodeId {
+        if is_possible_source(family, done, host) { generation.maybe_under.has(host) }
+      }
+    }
+
     invariant every done, generation in generations {
       every host in generation.maybe_under { may_be_under(family, done, host) }
     }
@@ -104,23 +153,49 @@ fn possible_sources(
   damage: [List<FlawId>],
   node: NodeId,
 ) -> List<NodeId> {
+  proved require are_traces_of(family, traces) and is_damage_of(family.inspection, damage)
   claim every host in result { may_be_under(family, node, host) }
+  claim every host: NodeId { result.has(host) == is_possible_source(family, node, host) }
 
   print = family.nodes[node].print else return []
-  inspection = family.inspection
+  copies = known_copies(family, traces, damage, print)
+  var sources = List<NodeId>()
+  for upper, host in family.places {
+    invariant every each: NodeId {
+      sources.has(each)
+        == (is_possible_source(family, node, each)
+          and family.nodes.get(each)?.print is some(done)
+          and done < upper)
+    }
 
-  // Prints with its own damage copied would have to go with it. Its other descendants needn't.
+    is_source = family.inspection.may_descend(print, upper)
+      and copies.all(each => family.inspection.may_descend(each, upper))
+      and family.inspection.tally(damage[upper], print, :missing) > 0
+    proof source_test_is_the_rule(family, damage, copies, print, upper)
+    prove is_source == may_be_copy_of(family, print, upper)
+    proof unfold is_possible_source(family, node, host)
+    if is_source and not family.ancestors[node].has(host) { sources.push(host) }
+  }
+
+  sources
+}
+
+// Prints with its own damage copied would have to go with it. Its other descendants needn't.
+fn known_copies(
+  family: Family,
+  traces: [Trace],
+  damage: [List<FlawId>],
+  print: PrintId,
+) -> List<PrintId> {
+  proved require are_traces_of(family, traces) and is_damage_of(family.inspection, damage)
+  claim every each: PrintId {
+    result.has(each) == (each < family.places.size and is_known_copy(family, each, print))
+  }
+
   passed_on = damage[print].filter(id => not traces[id].is_contradiction())
-  known_copies =
-    family.prints_in(node).filter(each => inspection.tally(passed_on, each, :copied) > 0)
-
-  sources = inspection.print_ids().filter(upper => {
-    inspection.may_descend(print, upper)
-      and known_copies.all(each => inspection.may_descend(each, upper))
-      and inspection.tally(damage[upper], print, :missing) > 0
-  })
-
-  sources.map(upper => family.places[upper]).filter(host => not family.ancestors[node].has(host))
+  proof known_copies_are_found(family, print, passed_on)
+  family.prints_in(family.places[print])
+    .filter(each => family.inspection.tally(passed_on, each, :copied) > 0)
 }
 
 // The nodes below `parent` to which the whole of `branch` could be moved.

@@ -105,10 +105,24 @@ pub fn Inspection.flaws_by_scene(self) -> List<List<FlawId>> {
   by_scene
 }
 
+// For each print, the flaws that are physical on it.
+pub spec fn is_damage_of(inspection: Inspection, damage: [List<FlawId>]) -> Bool {
+  damage.size == inspection.prints.size and every print, ids in damage {
+    every id: FlawId {
+      ids.has(id)
+        == (id < inspection.flaws.size and inspection.flaws[id].findings[print] is :physical)
+    }
+  }
+}
+
 pub fn Inspection.physical_flaws_by_print(self) -> List<List<FlawId>> {
+  claim is_damage_of(self, result)
+
   var by_print = List.filled(@prints.size, List<FlawId>())
   for id, flaw in @flaws {
-    for print in flaw.prints_with(:physical) { by_print[print].push(id) }
+    for print, finding in flaw.findings {
+      if finding is :physical { by_print[print].push(id) }
+    }
   }
 
   by_print
@@ -116,6 +130,8 @@ pub fn Inspection.physical_flaws_by_print(self) -> List<List<FlawId>> {
 
 // How many of these flaws have this finding in the print.
 pub fn Inspection.tally(self, flaws: [FlawId], print: PrintId, wanted: Finding) -> Size {
+  claim (result > 0) == any id in flaws { @flaws.get(id)?.findings.get(print) == some(wanted) }
+
   flaws.count(id => @flaws[id].findings[print] == wanted)
 }
 

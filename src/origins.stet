@@ -73,7 +73,7 @@ spec fn is_best(nodes: [Node], findings: [Finding], chosen: Origin?) -> Bool {
 }
 
 // The trace calls the flaw a contradiction exactly when it is one, and names each misfit once.
-pub spec fn is_trace_of(family: Family, findings: [Finding], traced: Trace) -> Bool {
+spec fn is_trace_of(family: Family, findings: [Finding], traced: Trace) -> Bool {
   misfits = traced.rivals + traced.strays + traced.lackers
   findings.size == family.places.size
     and (misfits.size > 0) == contradicts(family.nodes, findings)
@@ -84,6 +84,12 @@ pub spec fn is_trace_of(family: Family, findings: [Finding], traced: Trace) -> B
           and not is_expected(findings[print], traced.origin, family.places[print])
       )
     }
+}
+
+pub spec fn are_traces_of(family: Family, traces: [Trace]) -> Bool {
+  flaws = family.inspection.flaws
+  traces.size == flaws.size
+    and every id, traced in traces { is_trace_of(family, flaws[id].findings, traced) }
 }
 
 pub fn trace_flaw(family: Family, flaw: Flaw) -> Trace {

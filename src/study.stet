@@ -2,7 +2,7 @@
 import ./family { Family }
 import ./generations { Generation, count_generations }
 import ./inspection { FlawId, Inspection, PrintId, SceneId }
-import ./origins { Trace, is_trace_of, trace_flaw }
+import ./origins { Trace, are_traces_of, trace_flaw }
 import ./trees { contradicts }
 
 pub type Study {
@@ -12,9 +12,7 @@ pub type Study {
 }
   claim @traces.size == @family.inspection.flaws.size
   claim every id, traced in @traces { traced == trace_flaw(@family, @family.inspection.flaws[id]) }
-  claim every id, traced in @traces {
-    is_trace_of(@family, @family.inspection.flaws[id].findings, traced)
-  }
+  claim are_traces_of(@family, @traces)
 
 pub fn Study.new(take inspection: Inspection) -> Study {
   family = Family.new(inspection)
