@@ -7,8 +7,8 @@ part proofs/generations
 
 import ./family { Family, NodeId }
 import ./inspection { Finding, FlawId, PrintId, is_damage_of, lacks_copied_flaw_of }
-import ./origins { Origin, Trace, are_traces_of }
-import ./trees { contradicts, explains, is_above, seen_at }
+import ./origins { Origin, Trace, are_traces_of, is_trace_of }
+import ./trees { Node, accounts_for, contradicts, explains, fits, is_above, is_child, seen_at }
 
 pub data Generation {
   least: Size,
@@ -69,17 +69,83 @@ spec fn is_possible_source(family: Family, node: Int, host: Int) -> Bool {
     and not is_above(family.nodes, host, node)
 }
 
+spec fn are_apart(nodes: [Node], one: Int, other: Int) -> Bool {
+  one != other and not is_above(nodes, one, other) and not is_above(nodes, other, one)
+}
+
+// The host, in another branch, passed on a flaw that fits the tree, and every print in the node's
+// branch is missing that spot.
+spec fn is_hidden_branch(family: Family, node: Int, host: Int) -> Bool {
+  opaque
+  nodes = family.nodes
+  0 <= node < nodes.size and are_apart(nodes, node, host) and any flaw in family.inspection.flaws {
+    (any first in 0..nodes.size {
+      is_above(nodes, host, first) and accounts_for(nodes, flaw.findings, host, first)
+    })
+      and every each in node..node + 1 + nodes[node].descendants {
+        seen_at(nodes, flaw.findings, each) is :missing
+      }
+  }
+}
+
+spec fn is_right_warning(family: Family, node: Int, hosts: [NodeId]) -> Bool {
+  (every host: NodeId {
+    if is_possible_source(family, node, host) { hosts.has(host) }
+  })
+    and every host in hosts {
+      is_possible_source(family, node, host) or is_hidden_branch(family, node, host)
+    }
+}
+
+// README.md's rule: the node's whole line is moved under the host, from where their lines part.
+spec fn moved_generation(family: Family, earlier: [Generation], node: Int, host: Int) -> Int {
+  opaque
+  line = family.ancestors.get(node) else return 0
+  depth = family.ancestors.get(host)?.size else return 0
+  parting = line.find_last_where(above => is_above(family.nodes, above, host)) else return depth + 1
+  shared = earlier.get(line[parting]) else return 0
+  shared.most + (depth - shared.least) + (line.size - parting)
+}
+
+// A range ends at the latest generation that the node's parent or one of its hosts gives it.
+spec fn is_right_range(
+  family: Family,
+  earlier: [Generation],
+  node: Int,
+  generation: Generation,
+) -> Bool {
+  opaque
+  line = family.ancestors.get(node) else return false
+  unmoved = if line.last() is some(parent) and earlier.get(parent) is some(above) {
+    above.most + 1
+  } else {
+    0
+  }
+
+  generation.least == line.size
+    and generation.most >= unmoved
+    and (every host in generation.maybe_under {
+      generation.most >= moved_generation(family, earlier, node, host)
+    })
+    and (generation.most == unmoved or any host in generation.maybe_under {
+      generation.most == moved_generation(family, earlier, node, host)
+    })
+}
+
+// **A warning names every source that missing footage may hide, and nothing that it doesn't hide. A
+// range is just as wide as its warnings make it.**
+pub spec fn are_generations_of(family: Family, generations: [Generation]) -> Bool {
+  generations.size == family.nodes.size and every node, generation in generations {
+    is_right_warning(family, node, generation.maybe_under)
+      and is_right_range(family, generations[..node], node, generation)
+      and ends_below(family, generation.most, generation.maybe_under)
+  }
+}
+
 // Returns the generation of each node. The top's begins at 0.
 pub fn count_generations(family: Family, traces: [Trace]) -> List<Generation> {
   proved require are_traces_of(family, traces)
-  claim result.size == family.nodes.size
-
-  // **A warning names every print that missing footage may hide as a source.**
-  claim every node, generation in result {
-    every host: NodeId {
-      if is_possible_source(family, node, host) { generation.maybe_under.has(host) }
-    }
-  }
+  claim are_generations_of(family, result)
 
   // **No print is said to belong under one whose copied flaws it demonstrably lacks.**
   claim every node, generation in result {
@@ -90,51 +156,88 @@ pub fn count_generations(family: Family, traces: [Trace]) -> List<Generation> {
   claim every node, generation in result { generation.least == family.ancestors[node].size }
   claim every generation in result { ends_below(family, generation.most, generation.maybe_under) }
 
-  var marks = List.filled(family.nodes.size, List<Mark>())
-  for flaw, traced in traces {
-    if traced.origin is some(origin)
-        and origin.first < origin.end
-        and not traced.is_contradiction() {
-      marks[origin.source].push(Mark { flaw, origin })
-    }
-  }
-
+  marks = marks_by_source(family, traces)
   damage = family.inspection.physical_flaws_by_print()
   var generations = List<Generation>()
   for node in 0..family.nodes.size {
     invariant generations.size == node
     invariant every done, generation in generations {
-      every host: NodeId {
-        if is_possible_source(family, done, host) { generation.maybe_under.has(host) }
-      }
+      is_right_warning(family, done, generation.maybe_under)
     }
 
     invariant every done, generation in generations {
-      every host in generation.maybe_under { may_be_under(family, done, host) }
+      is_right_range(family, generations[..done], done, generation)
     }
 
-    var maybe_under = possible_sources(family, traces, damage, node), most = 0
+    invariant every done, generation in generations {
+      generation.least == family.ancestors[done].size
+        and ends_below(family, generation.most, generation.maybe_under)
+        and every host in generation.maybe_under { may_be_under(family, done, host) }
+    }
+
+    var maybe_under = possible_sources(family, traces, damage, node)
     if family.parent(node) is some(parent) {
       maybe_under.append(possible_hosts(family, marks, node, parent))
-      most = generations[parent].most + 1  // If the parent belongs lower, so does this node.
     }
 
     maybe_under.sort()
     maybe_under.dedup()
-    for at, host in maybe_under {
-      invariant ends_below(family, most, maybe_under[..at])
-
-      most = max(most, generation_under(family, generations, node, host))
-    }
-
-    generations.push(Generation { least: family.ancestors[node].size, most, maybe_under })
+    generations.push(range_for(family, generations, node, maybe_under))
   }
 
   generations
 }
 
+fn marks_by_source(family: Family, traces: [Trace]) -> List<List<Mark>> {
+  proved require are_traces_of(family, traces)
+  claim are_marks_of(family, result)
+
+  var marks = List.filled(family.nodes.size, List<Mark>())
+  for flaw, traced in traces {
+    invariant are_marks_of(family, marks)
+
+    if traced.origin is some(origin)
+        and origin.first < origin.end
+        and not traced.is_contradiction() {
+      proof sound_trace_is_a_mark(family, traced, Mark { flaw, origin })
+      marks[origin.source].push(Mark { flaw, origin })
+    }
+  }
+
+  marks
+}
+
+fn range_for(
+  family: Family,
+  earlier: [Generation],
+  node: NodeId,
+  take maybe_under: List<NodeId>,
+) -> Generation {
+  claim result.maybe_under == old maybe_under and result.least == family.ancestors[node].size
+  claim is_right_range(family, earlier, node, result)
+    and ends_below(family, result.most, result.maybe_under)
+
+  // If the parent belongs lower, so does this node.
+  unmoved = if family.parent(node) is some(parent) { earlier[parent].most + 1 } else { 0 }
+  var most = unmoved
+  for at, host in maybe_under {
+    invariant ends_below(family, most, maybe_under[..at])
+    invariant most >= unmoved
+      and every done in maybe_under[..at] { most >= moved_generation(family, earlier, node, done) }
+    invariant most == unmoved
+      or any done in maybe_under { most == moved_generation(family, earlier, node, done) }
+
+    most = max(most, generation_under(family, earlier, node, host))
+  }
+
+  Generation { least: family.ancestors[node].size, most, maybe_under }
+}
+
 // The node's generation if its line were moved under `host`, from where their two lines part.
 fn generation_under(family: Family, earlier: [Generation], node: NodeId, host: NodeId) -> Size {
+  claim result == moved_generation(family, earlier, node, host)
+  claim host < family.ancestors.size and result > family.ancestors[host].size
+
   line = family.ancestors[node]
   depth = family.ancestors[host].size
   parting = line.find_last_where(above => above < host < family.end(above)) else return depth + 1
@@ -205,7 +308,10 @@ fn possible_hosts(
   branch: NodeId,
   parent: NodeId,
 ) -> List<NodeId> {
+  proved require are_marks_of(family, marks)
+  proved require is_child(family.nodes, parent, branch) or are_apart(family.nodes, branch, parent)
   claim every host in result { may_be_under(family, branch, host) }
+  claim every host in result { is_hidden_branch(family, branch, host) }
 
   var hosts = List<NodeId>()
   for host in family.children(parent) {
@@ -221,11 +327,27 @@ fn possible_hosts(
 // Whether the branch agrees with all that the host's earliest marked copy received, both from the
 // host and from the host's parent.
 fn could_host(family: Family, own: [Mark], parents: [Mark], host: NodeId, branch: NodeId) -> Bool {
+  proved require are_apart(family.nodes, branch, host)
+  proved require every mark in own { is_mark_of(family, host, mark) }
+  claim if result {
+    may_be_under(family, branch, host) and is_hidden_branch(family, branch, host)
+  }
+
   earliest = own.map(mark => mark.origin.first).min() else return false
   prints = family.prints_in(branch)
   if family.nodes[host].print is some(upper)
       and not prints.all(print => family.inspection.may_descend(print, upper)) {
     return false
+  }
+
+  prove every mark in own {
+    if every print in prints {
+      family.inspection.flaws.get(mark.flaw)?.findings.get(print) is some(:copied | :missing)
+    } {
+      is_hidden_branch(family, branch, host)
+    }
+  } by {
+    unrefuted_mark_is_hidden(family, prints, mark, branch, host)
   }
 
   own.all(mark => agrees(family, prints, mark, earliest))

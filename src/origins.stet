@@ -73,7 +73,7 @@ spec fn is_best(nodes: [Node], findings: [Finding], chosen: Origin?) -> Bool {
 }
 
 // The trace calls the flaw a contradiction exactly when it is one, and names each misfit once.
-spec fn is_trace_of(family: Family, findings: [Finding], traced: Trace) -> Bool {
+pub spec fn is_trace_of(family: Family, findings: [Finding], traced: Trace) -> Bool {
   misfits = traced.rivals + traced.strays + traced.lackers
   findings.size == family.places.size
     and (misfits.size > 0) == contradicts(family.nodes, findings)

@@ -1,6 +1,6 @@
 // Everything that's worked out from an inspection list, once, before the screen opens.
 import ./family { Family }
-import ./generations { Generation, count_generations }
+import ./generations { Generation, are_generations_of, count_generations }
 import ./inspection { FlawId, Inspection, PrintId, SceneId }
 import ./origins { Trace, are_traces_of, trace_flaw }
 import ./trees { contradicts }
@@ -13,6 +13,7 @@ pub type Study {
   claim @traces.size == @family.inspection.flaws.size
   claim every id, traced in @traces { traced == trace_flaw(@family, @family.inspection.flaws[id]) }
   claim are_traces_of(@family, @traces)
+  claim are_generations_of(@family, @generations)
 
 pub fn Study.new(take inspection: Inspection) -> Study {
   family = Family.new(inspection)

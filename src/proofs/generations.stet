@@ -67,3 +67,62 @@ proof fn source_test_is_the_rule(
     copies.has(each) == is_known_copy(family, each, lower)
   }
 }
+
+spec fn is_mark_of(family: Family, source: Int, mark: Mark) -> Bool {
+  family.inspection.flaws.get(mark.flaw) is some(flaw)
+    and mark.origin.first < mark.origin.end
+    and is_above(family.nodes, source, mark.origin.first)
+    and accounts_for(family.nodes, flaw.findings, source, mark.origin.first)
+}
+
+spec fn are_marks_of(family: Family, marks: [List<Mark>]) -> Bool {
+  every source, own in marks {
+    every mark in own { is_mark_of(family, source, mark) }
+  }
+}
+
+proof fn sound_trace_is_a_mark(family: Family, traced: Trace, mark: Mark) {
+  require mark.flaw < family.inspection.flaws.size
+
+  spec findings = family.inspection.flaws[mark.flaw].findings
+
+  require is_trace_of(family, findings, traced), traced.origin == some(mark.origin)
+  require mark.origin.first < mark.origin.end, not contradicts(family.nodes, findings)
+
+  claim is_mark_of(family, mark.origin.source, mark)
+
+  prove every print in 0..findings.size {
+    (traced.rivals + traced.strays + traced.lackers).count_of(print) == 0
+      and fits(family.nodes, findings, mark.origin.source, mark.origin.first, family.places[print])
+  }
+}
+
+// A flaw that fits the tree isn't copied outside its source's branch.
+proof fn unrefuted_mark_is_hidden(
+  family: Family,
+  prints: [PrintId],
+  mark: Mark,
+  branch: NodeId,
+  host: NodeId,
+) {
+  spec nodes = family.nodes
+
+  require branch < nodes.size, are_apart(nodes, branch, host), is_mark_of(family, host, mark)
+
+  spec findings = family.inspection.flaws[mark.flaw].findings
+
+  require every print, node in family.places {
+    if node == branch or is_above(nodes, branch, node) { prints.has(print) }
+  }
+
+  require every print in prints { findings.get(print) is some(:copied | :missing) }
+
+  claim is_hidden_branch(family, branch, host)
+
+  prove every each in branch..branch + 1 + nodes[branch].descendants {
+    fits(nodes, findings, host, mark.origin.first, each)
+      and seen_at(nodes, findings, each) is :missing
+  }
+
+  unfold is_hidden_branch(family, branch, host)
+}
