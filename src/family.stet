@@ -1,7 +1,9 @@
 // The likely family tree of an inspection's prints, and how to get around in it.
 import ./grouping
 import ./inspection { Flaw, Finding, Inspection, PrintId, lacks_copied_flaw_of }
-import ./trees { Node, is_above, is_child, is_one_tree, respects_copied_flaws, times_placed }
+import ./trees {
+  Node, ends_in_prints, is_above, is_child, is_one_tree, respects_copied_flaws, times_placed,
+}
 
 // A position in a Family's `nodes`. The top of the tree is 0.
 pub type NodeId = Size
@@ -14,7 +16,7 @@ pub type Family {
   // The node of each print.
   pub readonly places: List<NodeId>,
 }
-  claim is_one_tree(@nodes)
+  claim is_one_tree(@nodes) and ends_in_prints(@nodes)
   claim @ancestors.size == @nodes.size
     and every node, line in @ancestors { is_line_to(@nodes, line, node) }
   // **No print is placed below one whose copied flaws it demonstrably lacks.**

@@ -6,7 +6,7 @@
 part proofs/generations
 
 import ./family { Family, NodeId }
-import ./inspection { Finding, FlawId, PrintId, is_damage_of, lacks_copied_flaw_of }
+import ./inspection { Finding, Flaw, FlawId, PrintId, is_damage_of, lacks_copied_flaw_of }
 import ./origins { Origin, Trace, are_traces_of, is_trace_of }
 import ./trees { Node, accounts_for, contradicts, explains, fits, is_above, is_child, seen_at }
 
@@ -140,6 +140,77 @@ pub spec fn are_generations_of(family: Family, generations: [Generation]) -> Boo
       and is_right_range(family, generations[..node], node, generation)
       and ends_below(family, generation.most, generation.maybe_under)
   }
+}
+
+// **With no missing footage, every generation is exact and has no warning.**
+pub proof fn only_missing_footage_widens_a_range(
+  family: Family,
+  generations: [Generation],
+  node: NodeId,
+) {
+  require are_generations_of(family, generations), node < family.nodes.size
+  require every flaw in family.inspection.flaws { not flaw.findings.has(:missing) }
+  decreases node
+  claim generations[node].least == generations[node].most
+    and generations[node].maybe_under.size == 0
+
+  prove every host in generations[node].maybe_under {
+    not is_possible_source(family, node, host) and not is_hidden_branch(family, node, host)
+  } by {
+    nothing_is_hidden(family, node, host)
+  }
+
+  prove generations[node].maybe_under.first() is none
+
+  unfold is_right_range(family, generations[..node], node, generations[node])
+  if family.ancestors[node].last() is some(parent) {
+    parent_is_one_higher(family, node, parent)
+    only_missing_footage_widens_a_range(family, generations, parent)
+    unfold is_right_range(family, generations[..parent], parent, generations[parent])
+  }
+}
+
+// **Missing footage is never taken as clean.** `supposed` is any tree for the same list with one
+// missing finding read as copied. If that puts `lower` below the flaw's holder, with no new
+// contradiction, then its warning and its range allow for it.
+pub proof fn hidden_descent_is_allowed_for(
+  family: Family,
+  generations: [Generation],
+  supposed: Family,
+  id: FlawId,
+  lower: PrintId,
+  upper: PrintId,
+) {
+  spec flaws = family.inspection.flaws
+  spec reread = supposed.inspection.flaws
+
+  require are_generations_of(family, generations), id < flaws.size, reread.size == flaws.size
+  require flaws[id].findings.get(upper) is some(:physical),
+    flaws[id].findings.get(lower) is some(:missing)
+  require supposed.places.size == family.places.size
+  require every at, flaw in flaws {
+    reread[at].findings
+      == if at == id { flaw.findings.with_item_at(lower, :copied) } else { flaw.findings }
+  }
+
+  require is_above(supposed.nodes, supposed.places[upper], supposed.places[lower])
+  require not is_above(family.nodes, family.places[upper], family.places[lower])
+  require every at, flaw in flaws {
+    if contradicts(supposed.nodes, reread[at].findings) { contradicts(family.nodes, flaw.findings) }
+  }
+
+  claim generations[family.places[lower]].maybe_under.has(family.places[upper])
+  claim generations[family.places[lower]].most > generations[family.places[upper]].least
+
+  prove only_fills_gaps(flaws, reread, lower)
+  supposed_descent_meets_the_rule(family, supposed, id, lower, upper)
+  prove is_possible_source(family, family.places[lower], family.places[upper])
+  unfold is_right_range(
+    family,
+    generations[..family.places[upper]],
+    family.places[upper],
+    generations[family.places[upper]],
+  )
 }
 
 // Returns the generation of each node. The top's begins at 0.

@@ -6,7 +6,7 @@
 import graph
 import ./clues { Clue, by_trust, gather }
 import ./inspection { Flaw, Inspection, PrintId, lacks_copied_flaw_of }
-import ./trees { Node, is_nested, is_one_tree, respects_copied_flaws, times_placed }
+import ./trees { Node, ends_in_prints, is_nested, is_one_tree, respects_copied_flaws, times_placed }
 
 spec fn nodes_within(nodes: [Node], prints: [PrintId]) -> Bool {
   every node in nodes {
@@ -16,7 +16,7 @@ spec fn nodes_within(nodes: [Node], prints: [PrintId]) -> Bool {
 
 spec fn parts_within(parts: [Group], prints: [PrintId]) -> Bool {
   every part in parts {
-    every print in part.prints { prints.has(print) }
+    part.prints.size > 0 and every print in part.prints { prints.has(print) }
   }
 }
 
@@ -36,7 +36,8 @@ data Fork { head: PrintId?, branches: List<Group> }
 // Returns a tree that explains every clue if there is one. Otherwise it takes the clues in order of
 // trust, and passes over each that conflicts with those already taken.
 pub fn likely_tree(inspection: Inspection) -> List<Node> {
-  claim is_one_tree(result) and respects_copied_flaws(inspection.flaws, result)
+  claim is_one_tree(result) and ends_in_prints(result)
+  claim respects_copied_flaws(inspection.flaws, result)
   claim every print: PrintId {
     times_placed(result, print) == Int(print < inspection.prints.size)
   }
@@ -75,7 +76,8 @@ fn arrange(inspection: Inspection, clues: [Clue]) -> List<Node>? {
 }
 
 fn grow(inspection: Inspection, clues: [Clue], group: Group) -> List<Node>? {
-  claim if result is some(tree) { is_one_tree(tree) }
+  proved require group.prints.size > 0
+  claim if result is some(tree) { is_one_tree(tree) and ends_in_prints(tree) }
   claim if result is some(tree) {
     respects_copied_flaws(inspection.flaws, tree) and nodes_within(tree, group.prints)
   }
@@ -87,7 +89,7 @@ fn grow(inspection: Inspection, clues: [Clue], group: Group) -> List<Node>? {
   fork = try find_fork(inspection, clues, group)
   var below = List<Node>()
   for at, branch in fork.branches {
-    invariant is_nested(below)
+    invariant is_nested(below) and ends_in_prints(below)
     invariant every print: PrintId {
       times_placed(below, print) == times_grouped(fork.branches[..at], print)
     }

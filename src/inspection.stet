@@ -49,6 +49,7 @@ pub type Inspection {
   // The answers of `may_descend`, which the search for a tree asks for many times over.
   descents: List<List<Bool>>,
 }
+  claim @prints.size > 0
   claim every flaw in @flaws { flaw.findings.size == @prints.size }
   claim @descents.size == @prints.size and every row in @descents { row.size == @prints.size }
   claim every lower, row in @descents {

@@ -30,6 +30,11 @@ pub spec fn is_nested(nodes: [Node]) -> Bool {
   }
 }
 
+// A lost source is only known from its copies.
+pub spec fn ends_in_prints(nodes: [Node]) -> Bool {
+  every node in nodes { node.descendants > 0 or node.print is not none }
+}
+
 // No print is below one whose copied flaws it lacks.
 pub spec fn respects_copied_flaws(flaws: [Flaw], nodes: [Node]) -> Bool {
   every above in 0..nodes.size {

@@ -126,3 +126,91 @@ proof fn unrefuted_mark_is_hidden(
 
   unfold is_hidden_branch(family, branch, host)
 }
+
+// A branch's last node is a surviving print, and so has a finding for every flaw.
+proof fn nothing_is_hidden(family: Family, node: NodeId, host: NodeId) {
+  require node < family.nodes.size
+  require every flaw in family.inspection.flaws { not flaw.findings.has(:missing) }
+  claim not is_possible_source(family, node, host)
+  claim not is_hidden_branch(family, node, host)
+
+  last = node + family.nodes[node].descendants
+  prove family.nodes[last].print is not none
+  prove every flaw in family.inspection.flaws {
+    seen_at(family.nodes, flaw.findings, last) is not :missing
+  }
+}
+
+proof fn parent_is_one_higher(family: Family, node: NodeId, parent: NodeId) {
+  require node < family.nodes.size, family.ancestors[node].last() == some(parent)
+  claim parent < node and family.ancestors[node].size == family.ancestors[parent].size + 1
+
+  prove is_above(family.nodes, parent, node)
+  prove every above: NodeId {
+    family.ancestors[node].has(above) == (above == parent or family.ancestors[parent].has(above))
+  }
+
+  same_members_sorted(family.ancestors[node], family.ancestors[parent] + [parent], (a, b) => a < b)
+}
+
+// The lists differ only where one print's missing findings are read as copied.
+spec fn only_fills_gaps(flaws: [Flaw], reread: [Flaw], filled: Int) -> Bool {
+  reread.size == flaws.size and every id, flaw in flaws {
+    every print, finding in flaw.findings {
+      finding is :missing and print == filled or reread[id].findings.get(print) == some(finding)
+    }
+  }
+}
+
+// A known copy stays below `lower` in the supposed tree, so it's below `upper` too, and lacks none
+// of its copied flaws.
+proof fn supposed_descent_meets_the_rule(
+  family: Family,
+  supposed: Family,
+  id: FlawId,
+  lower: PrintId,
+  upper: PrintId,
+) {
+  spec flaws = family.inspection.flaws
+  spec reread = supposed.inspection.flaws
+
+  require id < flaws.size,
+    only_fills_gaps(flaws, reread, lower),
+    supposed.places.size == family.places.size
+  require flaws[id].findings.get(upper) is some(:physical),
+    flaws[id].findings.get(lower) is some(:missing)
+  require is_above(supposed.nodes, supposed.places[upper], supposed.places[lower])
+  require every at, flaw in flaws {
+    if contradicts(supposed.nodes, reread[at].findings) { contradicts(family.nodes, flaw.findings) }
+  }
+
+  claim may_be_copy_of(family, lower, upper)
+
+  prove every each in 0..family.places.size {
+    every at, flaw in flaws {
+      if flaw.findings.get(lower) is some(:physical)
+          and flaw.findings.get(each) is some(:copied)
+          and not contradicts(family.nodes, flaw.findings) {
+        is_above(supposed.nodes, supposed.places[upper], supposed.places[each])
+      }
+    }
+  } by {
+    copy_is_below(supposed, reread[at].findings, each, lower)
+  }
+
+  prove every each in 0..family.places.size {
+    if is_above(supposed.nodes, supposed.places[upper], supposed.places[each]) {
+      not lacks_copied_flaw_of(flaws, each, upper)
+    }
+  } by {
+    prove not lacks_copied_flaw_of(reread, each, upper)
+  }
+
+  prove every each in 0..family.places.size {
+    if is_known_copy(family, each, lower) { not lacks_copied_flaw_of(flaws, each, upper) }
+  } by {
+    unfold is_known_copy(family, each, lower)
+  }
+
+  unfold may_be_copy_of(family, lower, upper)
+}
