@@ -165,3 +165,96 @@ test "whatever else a list says, only missing footage widens a range" (seed: u64
     }
   }
 }
+
+fn lacks_copied_flaw(list: Inspection, lower: PrintId, upper: PrintId) -> Bool {
+  list.flaws.any(
+    flaw => flaw.findings[upper] is :copied and flaw.findings[lower] is :absent | :physical
+  )
+}
+
+// README.md's rule for a print that's missing the spot of another's physical flaw.
+fn model_is_source(study: Study, node: NodeId, host: NodeId) -> Bool {
+  list = study.family.inspection
+  lower = study.family.nodes[node].print else return false
+  upper = study.family.nodes[host].print else return false
+  var moved: List<PrintId> = [lower]
+  for id, flaw in list.flaws {
+    if flaw.findings[lower] is :physical and not study.traces[id].is_contradiction() {
+      moved.append(flaw.prints_with(:copied))
+    }
+  }
+
+  list.flaws.any(flaw => flaw.findings[upper] is :physical and flaw.findings[lower] is :missing)
+    and not is_below(study, lower, upper)
+    and not moved.any(print => lacks_copied_flaw(list, print, upper))
+}
+
+// Whether the node's whole branch could go down from its parent to the host, a step at a time. At
+// each step it stands where the first copy that has one of that reel's own flaws does.
+fn model_can_sink(study: Study, node: NodeId, host: NodeId) -> Bool {
+  family = study.family
+  above = family.parent(host) else return false
+  if host == node { return false }
+  if family.parent(node) != above and not model_can_sink(study, node, above) { return false }
+
+  prints = family.prints_in(node)
+  if family.nodes[host].print is some(upper)
+      and prints.any(print => lacks_copied_flaw(family.inspection, print, upper)) {
+    return false
+  }
+
+  sound = study.traces.map(traced => if traced.is_contradiction() { none } else { traced.origin })
+  children = family.children(host)
+  place = children.first_where(
+    child => sound.any(
+      each => each is some(origin) and origin.source == host and origin.reaches(child)
+    )
+  ) else return false
+  for id, flaw in family.inspection.flaws {
+    origin = sound[id] else continue
+    if origin.source != host and origin.source != above { continue }
+    expected: Finding = if origin.reaches(place) { :copied } else { :absent }
+    if not prints.all(print => [expected, :missing].has(flaw.findings[print])) { return false }
+  }
+
+  true
+}
+
+fn model_hosts(study: Study, node: NodeId) -> List<NodeId> {
+  nodes: List<NodeId> = List.filled_by(study.family.nodes.size, each => each)
+  nodes.filter(host => model_is_source(study, node, host) or model_can_sink(study, node, host))
+}
+
+// Counts the copyings up the node's line to where it parts from the host's, and then those up the
+// host's.
+fn model_moved(family: Family, latest: [Int], node: NodeId, host: NodeId) -> Int {
+  if node == 0 { return family.ancestors[host].size + 1 }
+  var copyings = 0, reel = node
+  for start in [node, host] {
+    reel = start
+    while not (family.ancestors[node].has(reel) and family.ancestors[host].has(reel)) {
+      reel = family.parent(reel) else panic("the top is above them both")
+      copyings += 1
+    }
+  }
+
+  latest[reel] + copyings
+}
+
+test "every warning and range is the one that a slow model gives" (seed: u64) {
+  for list in drawn_lists(seed) {
+    study = Study.new(list)
+    var latest = List<Int>()
+    for node, generation in study.generations {
+      hosts = model_hosts(study, node)
+      var most = if study.family.parent(node) is some(parent) { latest[parent] + 1 } else { 0 }
+      for host in hosts {
+        most = max(most, model_moved(study.family, latest, node, host))
+      }
+
+      latest.push(most)
+      expect generation
+        == Generation { least: study.family.ancestors[node].size, most, maybe_under: hosts }
+    }
+  }
+}
