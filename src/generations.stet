@@ -213,6 +213,25 @@ pub proof fn hidden_descent_is_allowed_for(
   )
 }
 
+pub proof fn copy_ends_later(
+  family: Family,
+  generations: [Generation],
+  upper: NodeId,
+  lower: NodeId,
+) {
+  require are_generations_of(family, generations), is_above(family.nodes, upper, lower)
+  decreases lower
+  claim generations[upper].most < generations[lower].most
+
+  prove family.ancestors[lower].has(upper)
+
+  unfold is_right_range(family, generations[..lower], lower, generations[lower])
+  if family.ancestors[lower].last() is some(parent) and parent != upper {
+    prove is_above(family.nodes, parent, lower) and upper < parent
+    copy_ends_later(family, generations, upper, parent)
+  }
+}
+
 // Returns the generation of each node. The top's begins at 0.
 pub fn count_generations(family: Family, traces: [Trace]) -> List<Generation> {
   proved require are_traces_of(family, traces)

@@ -93,8 +93,13 @@ pub fn Inspection.print_ids(self) -> List<PrintId> {
   List.filled_by(@prints.size, print => print)
 }
 
+pub spec fn ids_in_scene(flaws: [Flaw], scene: Int, end: Int) -> [Int] {
+  range_list(0, end).filter(id => flaws.get(id) is some(flaw) and flaw.scene == scene)
+}
+
 pub fn Inspection.flaws_by_scene(self) -> List<List<FlawId>> {
   claim result.size == @scenes.size
+  claim every scene, ids in result { ids == ids_in_scene(@flaws, scene, @flaws.size) }
   claim every scene, ids in result {
     every id: FlawId {
       ids.has(id) == (id < @flaws.size and @flaws[id].scene == scene)
@@ -102,7 +107,12 @@ pub fn Inspection.flaws_by_scene(self) -> List<List<FlawId>> {
   }
 
   var by_scene = List.filled(@scenes.size, List<FlawId>())
-  for id, flaw in @flaws { by_scene[flaw.scene].push(id) }
+  for id, flaw in @flaws {
+    invariant every scene, ids in by_scene { ids == ids_in_scene(@flaws, scene, id) }
+
+    by_scene[flaw.scene].push(id)
+  }
+
   by_scene
 }
 
@@ -131,6 +141,7 @@ pub fn Inspection.physical_flaws_by_print(self) -> List<List<FlawId>> {
 
 // How many of these flaws have this finding in the print.
 pub fn Inspection.tally(self, flaws: [FlawId], print: PrintId, wanted: Finding) -> Size {
+  claim result == flaws.count(id => @flaws.get(id)?.findings.get(print) == some(wanted))
   claim (result > 0) == any id in flaws { @flaws.get(id)?.findings.get(print) == some(wanted) }
 
   flaws.count(id => @flaws[id].findings[print] == wanted)

@@ -1,7 +1,9 @@
 // Ranks the prints that have a scene by how near they are to the original.
-import ./inspection { Flaw, PrintId, SceneId }
+import ./generations
+import ./inspection { Finding, Flaw, PrintId, SceneId, ids_in_scene }
 import ./prose { Line, add_section }
 import ./study { Study }
+import ./trees { is_above }
 
 // One print's copy of a scene, with how many of the scene's flaws have each finding there.
 pub data Candidate {
@@ -23,6 +25,34 @@ spec fn has_footage(flaws: [Flaw], scene: SceneId, print: Int) -> Bool {
   }
 }
 
+spec fn scene_count(flaws: [Flaw], scene: SceneId, print: Int, wanted: Finding) -> Int {
+  flaws.count(flaw => flaw.scene == scene and flaw.findings.get(print) == some(wanted))
+}
+
+// The candidate's numbers are those of its print in this scene.
+spec fn is_true_to_list(study: Study, scene: SceneId, candidate: Candidate) -> Bool {
+  flaws = study.family.inspection.flaws
+  study.family.places.get(candidate.print) is some(node)
+    and study.generations.get(node)?.most == some(candidate.latest_generation)
+    and candidate.copied == scene_count(flaws, scene, candidate.print, :copied)
+    and candidate.physical == scene_count(flaws, scene, candidate.print, :physical)
+    and candidate.missing == scene_count(flaws, scene, candidate.print, :missing)
+}
+
+// README.md's order.
+spec fn is_nearer(one: Candidate, other: Candidate) -> Bool {
+  if (one.missing == 0) != (other.missing == 0) { return one.missing == 0 }
+  if one.latest_generation != other.latest_generation {
+    return one.latest_generation < other.latest_generation
+  }
+
+  if one.copied + one.missing != other.copied + other.missing {
+    return one.copied + one.missing < other.copied + other.missing
+  }
+
+  one.physical < other.physical
+}
+
 // The prints that have any of the scene, nearest first.
 pub fn nearest(study: Study, scene: SceneId) -> List<Candidate> {
   // A print is offered exactly when it has some of the scene's footage.
@@ -31,17 +61,37 @@ pub fn nearest(study: Study, scene: SceneId) -> List<Candidate> {
       == has_footage(study.family.inspection.flaws, scene, print)
   }
 
+  // **No print comes before one that's nearer the original, or comes twice.**
+  claim every candidate in result { is_true_to_list(study, scene, candidate) }
+  claim every later in 0..result.size {
+    every earlier in 0..later {
+      not is_nearer(result[later], result[earlier]) and result[later].print != result[earlier].print
+    }
+  }
+
   inspection = study.family.inspection
   flaws = inspection.flaws_by_scene()[scene]
   var candidates = List<Candidate>()
   for print in 0..inspection.prints.size {
     invariant every candidate in candidates { candidate.print < print }
+    invariant every candidate in candidates { is_true_to_list(study, scene, candidate) }
+    invariant every later in 0..candidates.size {
+      every earlier in 0..later { candidates[earlier].print != candidates[later].print }
+    }
+
     invariant every done in 0..print {
       candidates.any(candidate => candidate.print == done)
         == has_footage(inspection.flaws, scene, done)
     }
 
     if flaws.all(id => inspection.flaws[id].findings[print] is :missing) { continue }
+    prove every wanted: Finding {
+      flaws.count(id => inspection.flaws.get(id)?.findings.get(print) == some(wanted))
+        == scene_count(inspection.flaws, scene, print, wanted)
+    } by {
+      ids_count_as_flaws(inspection.flaws, scene, print, wanted, inspection.flaws.size)
+    }
+
     candidates.push(Candidate {
       print,
       latest_generation: study.generation_of(print).most,
@@ -54,8 +104,50 @@ pub fn nearest(study: Study, scene: SceneId) -> List<Candidate> {
   candidates.sorted_by(candidate => candidate.distance())
 }
 
+proof fn ids_count_as_flaws(
+  flaws: [Flaw],
+  scene: SceneId,
+  print: PrintId,
+  wanted: Finding,
+  end: Size,
+) {
+  require end <= flaws.size
+  claim ids_in_scene(flaws, scene, end)
+      .count(id => flaws.get(id)?.findings.get(print) == some(wanted))
+    == scene_count(flaws[..end], scene, print, wanted)
+
+  if end > 0 { ids_count_as_flaws(flaws, scene, print, wanted, end - 1) }
+}
+
+// **A print with the whole scene is nearer than every print below it in the tree.**
+pub proof fn source_is_nearer_than_copy(
+  study: Study,
+  scene: SceneId,
+  upper: Candidate,
+  lower: Candidate,
+) {
+  require is_true_to_list(study, scene, upper),
+    is_true_to_list(study, scene, lower),
+    upper.missing == 0
+
+  spec places = study.family.places
+
+  require is_above(study.family.nodes, places[upper.print], places[lower.print])
+
+  claim is_nearer(upper, lower)
+
+  generations.copy_ends_later(
+    study.family,
+    study.generations,
+    places[upper.print],
+    places[lower.print],
+  )
+}
+
 // Counts from 1. Prints that are equally near share a rank.
 pub fn rank_of(candidates: [Candidate], candidate: Candidate) -> Int {
+  claim result == 1 + candidates.count(other => is_nearer(other, candidate))
+
   1 + candidates.count(other => other.distance() < candidate.distance())
 }
 

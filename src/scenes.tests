@@ -1,4 +1,4 @@
-import ./fixtures { list_of, misread_history }
+import ./fixtures { drawn_lists, list_of, misread_history }
 
 // Ranks the prints for the first scene.
 fn ranking(words: Str) -> Text {
@@ -74,6 +74,58 @@ test "a copy never comes before its own source, if that has the whole scene" (se
     for earlier in candidates[..at] {
       expect later.missing > 0
         or not study.family.ancestors[places[earlier.print]].has(places[later.print])
+    }
+  }
+}
+
+// A slow model of README.md's order: each measure in turn knocks out all but the prints that do
+// best by it. Those that are left share the next rank, and the rest go round again.
+fn model_ranking(study: Study, scene: SceneId) -> List<Text> {
+  list = study.family.inspection
+  var waiting = List<(PrintId, List<Int>)>(), ranked = List<Text>()
+  for print in list.print_ids() {
+    seen = list.flaws.filter(flaw => flaw.scene == scene).map(flaw => flaw.findings[print])
+    if seen.all(finding => finding is :missing) { continue }
+    waiting.push(
+      (
+        print,
+        [
+          Int(seen.has(:missing)),
+          study.generations[study.family.places[print]].most,
+          seen.count(finding => finding is :copied | :missing),
+          seen.count(finding => finding is :physical),
+        ],
+      )
+    )
+  }
+
+  while not waiting.is_empty() {
+    var best = copy waiting
+    for measure in 0..4 {
+      lowest = best.map(((_, measures)) => measures[measure]).min()
+      best.retain(((_, measures)) => measures[measure] == lowest)
+    }
+
+    rank = ranked.size + 1
+    for (print, _) in best { ranked.push("{rank}. {list.prints[print]}") }
+    waiting.retain(entry => not best.has(entry))
+  }
+
+  ranked
+}
+
+test "a scene's prints are shown in the order, and with the ranks, that a slow model gives" (
+  seed: u64,
+) {
+  for list in drawn_lists(seed) {
+    study = Study.new(list)
+    for scene in 0..list.scenes.size {
+      var shown = List<Text>()
+      for line in describe(study, scene) {
+        if line is :plain(text) and text[0].is_digit() { shown.push(text) }
+      }
+
+      expect shown == model_ranking(study, scene)
     }
   }
 }

@@ -22,6 +22,16 @@ fn screen_after(keys: Str) -> Text { frame_after(Study.new(sample()), keys).text
 
 fn selected_after(keys: Str) -> Text { ui.highlighted_text(frame_after(Study.new(sample()), keys)) }
 
+// What's written in the left panel.
+fn left_rows(screen: Str) -> List<Text> {
+  lines = screen.lines().map(line => line.char_list())
+  border = lines.filter_map(line => line.find_where(char => char is '┐' | '╮'))[0]
+  rows = lines
+    .filter(line => line.first() == '│')
+    .map(line => line[1..border].map(char => "{char}").join(""))
+  rows.filter(row => not row.is_blank()).map(row => "{row.trim()}")
+}
+
 test "the tree starts with only its top open" {
   screen = screen_after("")
   expect screen.contains("├─ ▸ Lost source 1 (5 prints)")
@@ -88,8 +98,7 @@ test "every contradiction is on the screen, above its prints" (seed: u64) {
   screen = frame_after(study, "c").text()
   expect screen.contains("Contradictions ({expected.size / 2})")
   if expected.is_empty() { expected.push("No flaw contradicts the tree.") }
-  left_side = screen.lines().filter_map(line => line.split_text("│").get(1)?.trim())
-  expect left_side.filter(row => not row.is_empty()).join("\n") == expected.join("\n")
+  expect left_rows(screen) == expected
 }
 
 test "Enter on a contradiction opens the tree at a print that doesn't fit" {
@@ -113,6 +122,28 @@ test "Enter on a scene narrows the tree, and selects the nearest print" {
   expect screen.contains("Narrowed to The storm") and screen.contains("Paris missing")
   expect screen.contains("Static flash") and not screen.contains("Crooked splice")
   expect screen_after("s{down}{down}{down}\r").contains("London #9 part")
+}
+
+test "a narrowed tree marks each print's rank, and selects the nearest" (seed: u64) {
+  list = jumbled_list(seed)
+  study = Study.new(list)
+  scene = Int(seed % 3)
+  candidates = scenes.nearest(study, scene)
+  frame = frame_after(study, "s{down.repeat(scene)}\r")
+  rows = left_rows(frame.text())
+  for print, name in list.prints {
+    mark = match candidates.first_where(candidate => candidate.print == print) {
+      some(found) =>
+        "#{scenes.rank_of(candidates, found)}{if found.missing > 0 { " part" } else { "" }}"
+      none => "missing"
+    }
+
+    expect rows.count(row => row.ends_with(" {name} {mark}")) == 1
+  }
+
+  if candidates.first() is some(best) {
+    expect ui.highlighted_text(frame).contains("{list.prints[best.print]} #1")
+  }
 }
 
 test "the contradictions are narrowed too, until Esc" {
