@@ -1,8 +1,8 @@
 #!/usr/bin/env python3
-"""Browses a list far larger than any archive's in the built program, $PROGRAM.
+"""Browses lists far larger than any archive's in the built program, $PROGRAM.
 
-The list is a real history of 200 prints and 5,000 flaws, with some findings written down wrongly.
-The sound flaws should outvote those, so there should be no more contradictions than mistakes.
+Each is a real history of 200 prints and 5,000 flaws, in which some findings may be written down
+wrongly. The sound flaws should outvote those, so each contradiction should be a mistake's doing.
 """
 import fcntl
 import os
@@ -10,6 +10,7 @@ import pty
 import random
 import re
 import select
+import signal
 import struct
 import subprocess
 import termios
@@ -17,36 +18,75 @@ import time
 
 PRINTS, FLAWS, SCENES, MISTAKES = 200, 5000, 100, 250
 
+# A flaw in the list touches the panel's border, unlike one that the text beside it mentions.
+LISTED_FLAW = re.compile(r"│\x1b\[[\d;]*mFlaw (\d+) ".encode())
 
-def write_list(path):
-    rng = random.Random(1927)
+
+def real_history(rng):
+    """Returns each flaw's findings, each flaw's ancestry, and the prints that were never copied.
+
+    An ancestry is the print on which the flaw began, unless that's lost, and the prints above it.
+    """
     lineages = [{0}]
     for reel in range(1, PRINTS * 3 // 2):
         lineages.append(rng.choice(lineages) | {reel})
     survivors = rng.sample(range(len(lineages)), PRINTS)
     lost_scenes = [set(rng.sample(range(SCENES), rng.randrange(SCENES // 4))) for _ in survivors]
 
-    rows = []
+    rows, ancestries = [], []
+    print_of = {reel: at for at, reel in enumerate(survivors)}
     for flaw in range(FLAWS):
         damaged = rng.randrange(len(lineages))
+        above = [print_of[reel] for reel in lineages[damaged] - {damaged} if reel in print_of]
+        ancestries.append((print_of.get(damaged), above))
         rows.append([
             "m" if flaw % SCENES in lost else "p" if reel == damaged else "c" if damaged in lineages[reel] else "a"
             for reel, lost in zip(survivors, lost_scenes)
         ])
 
-    # Only a print that has no copies is given a false flaw. On any other, it would rightly bar
-    # every copy from being placed below that print.
     leaves = [at for at, reel in enumerate(survivors) if sum(reel in each for each in lineages) == 1]
+    return rows, ancestries, leaves
+
+
+def miswritten(rng, truth, prints, findings):
+    rows = [list(row) for row in truth]
     for row in rng.sample(rows, MISTAKES):
-        row[rng.choice(leaves)] = "c"
-
-    with open(path, "w") as file:
-        print("flaw,scene", *(f"Print {at}" for at in range(PRINTS)), sep=",", file=file)
-        for flaw, row in enumerate(rows):
-            print(f"Flaw {flaw},Scene {flaw % SCENES}", *row, sep=",", file=file)
+        row[rng.choice(prints)] = rng.choice(findings)
+    return rows
 
 
-def wait_for(pattern):
+def consequences(truth, ancestries, rows):
+    """Returns the flaws that the mistakes have to turn into contradictions, and those that they may.
+
+    A mistake can make a copy seem to lack one of its source's copied flaws, which bars it from
+    being placed below that source. Then even a sound flaw that it has from there doesn't fit. Nor
+    need one that it shares with another copy, if that one isn't barred and stays behind.
+    """
+    allowed = {flaw for flaw in range(FLAWS) if rows[flaw] != truth[flaw]}
+    barred = [set() for _ in range(PRINTS)]
+    for flaw in allowed:
+        for source in prints_with(rows[flaw], "c"):
+            barred[source] |= prints_with(rows[flaw], "ap")
+
+    certain = set()
+    for flaw, (holder, sources) in enumerate(ancestries):
+        row = rows[flaw]
+        carriers, bearers = prints_with(row, "c"), prints_with(row, "pc")
+        if row.count("p") > 1 or "p" in row and carriers & barred[row.index("p")]:
+            certain.add(flaw)
+        if holder is not None and carriers & barred[holder]:
+            allowed.add(flaw)
+        if any(bearers & barred[source] and bearers - barred[source] for source in sources):
+            allowed.add(flaw)
+
+    return certain, allowed
+
+
+def prints_with(row, findings):
+    return {at for at, finding in enumerate(row) if finding in findings}
+
+
+def wait_for(keyboard, pattern):
     """Reads the program's output until it matches, and prints how long that took."""
     began, output = time.monotonic(), b""
     while not (found := re.search(pattern, output)):
@@ -56,25 +96,71 @@ def wait_for(pattern):
     return found
 
 
-write_list("large.csv")
-keyboard, terminal = pty.openpty()
-fcntl.ioctl(terminal, termios.TIOCSWINSZ, struct.pack("4H", 40, 120, 0, 0))
-program = subprocess.Popen([os.environ["PROGRAM"], "large.csv"], stdin=terminal, stdout=terminal)
-os.close(terminal)
+def resize(keyboard, rows, columns):
+    fcntl.ioctl(keyboard, termios.TIOCSWINSZ, struct.pack("4H", rows, columns, 0, 0))
 
-try:
-    contradictions = int(wait_for(rb"Contradictions \((\d+)\)")[1])
-    assert 0 < contradictions <= MISTAKES, contradictions
-    for keys, shown in [(b"c", rb"It fits best"), (b"s", rb"Nearest the original"), (b"\r", rb"#1")]:
-        os.write(keyboard, keys)
-        wait_for(shown)
 
-    os.write(keyboard, b"q")
+def browse(rows):
+    """Visits each page, and returns the flaws that are listed as contradictions."""
+    with open("large.csv", "w") as file:
+        print("flaw,scene", *(f"Print {at}" for at in range(PRINTS)), sep=",", file=file)
+        for flaw, row in enumerate(rows):
+            print(f"Flaw {flaw},Scene {flaw % SCENES}", *row, sep=",", file=file)
+
+    keyboard, terminal = pty.openpty()
+    resize(keyboard, 40, 120)
+    program = subprocess.Popen([os.environ["PROGRAM"], "large.csv"], stdin=terminal, stdout=terminal)
+    os.close(terminal)
+
     try:
-        while os.read(keyboard, 1 << 16):
-            pass
-    except OSError:
-        pass  # On Linux, this is how a read says that the program has closed the terminal.
-    assert program.wait() == 0
-finally:
-    program.kill()
+        count = int(wait_for(keyboard, rb"Contradictions \((\d+)\)")[1])
+        os.write(keyboard, b"c")
+        wait_for(keyboard, rb"It fits best" if count else rb"contradicts")
+
+        # A new size has the whole screen drawn again, and this one has room for all of the list.
+        resize(keyboard, 2 * count + 40, 100)
+        program.send_signal(signal.SIGWINCH)
+        listed, output = set(), b""
+        while len(listed) < count:
+            assert select.select([keyboard], [], [], 60)[0], f"it only listed {len(listed)} of {count}"
+            output = output[-40:] + os.read(keyboard, 1 << 16)
+            listed.update(int(flaw) for flaw in LISTED_FLAW.findall(output))
+        assert len(listed) == count
+
+        for keys, shown in [(b"s", rb"Nearest the original"), (b"\r", rb"#1")]:
+            os.write(keyboard, keys)
+            wait_for(keyboard, shown)
+
+        os.write(keyboard, b"q")
+        try:
+            while os.read(keyboard, 1 << 16):
+                pass
+        except OSError:
+            pass  # On Linux, this is how a read says that the program has closed the terminal.
+        assert program.wait() == 0
+        return listed
+    finally:
+        program.kill()
+        os.close(keyboard)
+
+
+rng = random.Random(1927)
+truth, ancestries, leaves = real_history(rng)
+sources = [at for at in range(PRINTS) if at not in leaves]
+
+print("No mistakes")
+assert not browse(truth)
+
+for title, prints, findings in [
+    ("False flaws on prints that have no copies", leaves, "c"),
+    ("False flaws on prints that have copies", sources, "c"),
+    ("Mistakes of every kind, on any print", range(PRINTS), "pcam"),
+]:
+    print(title)
+    rows = miswritten(rng, truth, prints, findings)
+    certain, allowed = consequences(truth, ancestries, rows)
+    listed = browse(rows)
+    assert certain and certain <= listed, f"not listed: {sorted(certain - listed)}"
+    assert listed <= allowed, f"wrongly listed: {sorted(listed - allowed)}"
+    if prints is leaves:
+        assert len(listed) <= MISTAKES, len(listed)
