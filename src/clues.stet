@@ -10,6 +10,22 @@ pub data Clue {
   bearers: List<PrintId>,
 } where bearers.size > 0
 
+// Its holder and its bearers are those that its findings give, and some print has it copied.
+pub spec fn is_coherent(clue: Clue) -> Bool {
+  opaque
+  (any print in clue.bearers { clue.findings.get(print) is some(:copied) })
+    and every print: PrintId {
+      clue.bearers.has(print) == (clue.findings.get(print) is some(:physical | :copied))
+        and (clue.holder == some(print)) == (clue.findings.get(print) is some(:physical))
+    }
+}
+
+pub spec fn are_coherent(clues: [Clue], print_count: Size) -> Bool {
+  every clue in clues {
+    is_coherent(clue) and every bearer in clue.bearers { bearer < print_count }
+  }
+}
+
 pub fn Clue.is_lacked_by_none(self, prints: [PrintId]) -> Bool {
   prints.all(print => @findings[print] is not :absent)
 }
@@ -20,17 +36,33 @@ pub fn Clue.may_begin_on(self, print: PrintId) -> Bool {
 }
 
 pub fn gather(inspection: Inspection) -> List<Clue> {
+  claim are_coherent(result, inspection.prints.size)
+
   inspection.flaws.filter_map(flaw => clue_from(inspection, flaw))
 }
 
 // A flaw is no clue if nobody copied it, or if it's said to be physical on two reels.
 fn clue_from(inspection: Inspection, flaw: Flaw) -> Clue? {
+  claim if result is some(clue) {
+    is_coherent(clue) and every bearer in clue.bearers { bearer < flaw.findings.size }
+  }
+
   holders = flaw.prints_with(:physical)
   if holders.size > 1 { return none }
 
   // A print that can't be below the holder is left out, so that the other copies still can be.
   var findings = flaw.findings, carriers = List<PrintId>()
-  for print in flaw.prints_with(:copied) {
+  for print, finding in flaw.findings {
+    invariant findings.size == flaw.findings.size
+    invariant every each: PrintId {
+      carriers.has(each) == (each < print and findings[each] is :copied)
+    }
+
+    invariant every each, seen in flaw.findings {
+      findings[each] == seen or (each < print and seen is :copied and findings[each] is :missing)
+    }
+
+    if finding is not :copied { continue }
     if holders.all(holder => inspection.may_descend(print, holder)) {
       carriers.push(print)
     } else {
@@ -44,6 +76,8 @@ fn clue_from(inspection: Inspection, flaw: Flaw) -> Clue? {
 
 // Puts the clues that deserve most trust first, and keeps the list's order among equals.
 pub fn by_trust(clues: [Clue]) -> List<Clue> {
+  claim every clue in result { clues.has(clue) }
+
   spreads = clues.map(clue => spread_of(clue))
   doubts = spreads.map(spread => doubt(spread, spreads))
   order = List.filled_by(clues.size, at => at).sorted_by(at => doubts[at])

@@ -3,9 +3,11 @@
 // It works from the top down. A flaw that no print of a group lacks can have begun at the head of
 // that group, so it's settled there. The flaws that are left tie the prints into smaller groups,
 // which are the branches. If a group can't be taken apart, no tree explains all of the clues.
+part proofs/grouping_fits
+
 import graph
-import ./clues { Clue, by_trust, gather }
-import ./inspection { Flaw, Inspection, PrintId, lacks_copied_flaw_of }
+import ./clues { Clue, are_coherent, by_trust, gather, is_coherent }
+import ./inspection { Finding, Flaw, Inspection, PrintId, lacks_copied_flaw_of }
 import ./trees { Node, ends_in_prints, is_nested, is_one_tree, respects_copied_flaws, times_placed }
 
 spec fn nodes_within(nodes: [Node], prints: [PrintId]) -> Bool {
@@ -52,6 +54,10 @@ pub fn likely_tree(inspection: Inspection) -> List<Node> {
 
 // Trying half at a time has the same result as one at a time, and is much quicker when most fit.
 fn keep_compatible(inspection: Inspection, candidates: [Clue], edit kept: List<Clue>) {
+  proved require are_coherent(candidates, inspection.prints.size)
+    and are_coherent(kept, inspection.prints.size)
+  claim are_coherent(kept, inspection.prints.size)
+
   before = kept.size
   kept.extend(candidates)
   if arrange(inspection, kept) is not none { return }
@@ -65,6 +71,9 @@ fn keep_compatible(inspection: Inspection, candidates: [Clue], edit kept: List<C
 }
 
 fn arrange(inspection: Inspection, clues: [Clue]) -> List<Node>? {
+  proved require are_coherent(clues, inspection.prints.size)
+  claim if result is some(tree) { is_one_tree(tree) and ends_in_prints(tree) }
+  claim if result is some(tree) { respects_copied_flaws(inspection.flaws, tree) }
   claim if result is some(tree) {
     every print: PrintId {
       times_placed(tree, print) == Int(print < inspection.prints.size)
@@ -76,7 +85,8 @@ fn arrange(inspection: Inspection, clues: [Clue]) -> List<Node>? {
 }
 
 fn grow(inspection: Inspection, clues: [Clue], group: Group) -> List<Node>? {
-  proved require group.prints.size > 0
+  proved require group.prints.size > 0 and has_no_repeats(group.prints)
+  proved require has_its_bearers(clues, group.prints, group.open)
   claim if result is some(tree) { is_one_tree(tree) and ends_in_prints(tree) }
   claim if result is some(tree) {
     respects_copied_flaws(inspection.flaws, tree) and nodes_within(tree, group.prints)
@@ -94,6 +104,10 @@ fn grow(inspection: Inspection, clues: [Clue], group: Group) -> List<Node>? {
       times_placed(below, print) == times_grouped(fork.branches[..at], print)
     }
 
+    prove every print: PrintId { branch.prints.count_of(print) <= 1 } by {
+      part_is_counted(fork.branches, at, print)
+    }
+
     below.append(try grow(inspection, clues, branch))
   }
 
@@ -103,6 +117,8 @@ fn grow(inspection: Inspection, clues: [Clue], group: Group) -> List<Node>? {
 // The order of the three tries matters. A print heads a group only if its physical flaws tie that
 // group together, and a lost source with one copy is supposed only if that copy can't be the head.
 fn find_fork(inspection: Inspection, clues: [Clue], group: Group) -> Fork? {
+  proved require has_no_repeats(group.prints) and has_its_bearers(clues, group.prints, group.open)
+  claim if result is some(fork) { is_sound_fork(clues, group.open, fork.head, fork.branches) }
   claim if result is some(fork) { parts_within(fork.branches, group.prints) }
   claim if result is some(fork) and fork.head is some(head) {
     may_head(inspection.flaws, head, group.prints)
@@ -117,6 +133,7 @@ fn find_fork(inspection: Inspection, clues: [Clue], group: Group) -> Fork? {
 
   open = group.open.filter(at => not suits_lost_head(clues[at], group))
   parts = split(clues, group.prints, open)
+  proof lost_head_deals_with_clues(clues, group, open, parts)
   if parts.size > 1 { return Fork { head: none, branches: parts } }
 
   for print in group.prints {
@@ -142,6 +159,8 @@ fn branches_under(
   head: PrintId,
 ) -> List<Group>? {
   require group.prints.has(head)
+  proved require has_no_repeats(group.prints) and has_its_bearers(clues, group.prints, group.open)
+  claim if result is some(copies) { is_sound_fork(clues, group.open, head, copies) }
   claim if result is some(copies) {
     parts_within(copies, group.prints) and may_head(inspection.flaws, head, group.prints)
   }
@@ -157,7 +176,12 @@ fn branches_under(
 
   var branches = List<Group>(), later = group
   while later.prints.size > 1 {
-    invariant later.prints.has(head)
+    invariant later.prints.has(head) and every at in later.open { group.open.has(at) }
+    invariant parts_within(branches, group.prints)
+      and every print in later.prints { group.prints.has(print) }
+    invariant has_its_bearers(clues, later.prints, later.open)
+      and have_their_bearers(clues, branches)
+    invariant every at in group.open { is_in_hand(clues[at].findings, at, head, branches, later) }
     invariant every print: PrintId {
       later.prints.count_of(print) + times_grouped(branches, print) == group.prints.count_of(print)
     }
@@ -168,18 +192,61 @@ fn branches_under(
 
     if open.size == later.open.size { return none }
 
-    var parts = split(clues, later.prints, open)
-    own = parts.find_where(part => part.prints.has(head)) else panic("every print is in a part")
-    later = parts.remove(own)
-    if later.prints.size == 1 and sole_late_copy(clues, parts, head) is some(at) {
-      later = parts.remove(at)
-      later.prints.push(head)
+    (parts, rest) = next_copies(clues, later.prints, open, head)
+    prove is_left_open(clues, later, head, open)
+    prove every print in later.prints { times_grouped(branches, print) == 0 }
+    prove every at in group.open {
+      is_in_hand(clues[at].findings, at, head, branches + parts, rest)
+    } by {
+      round_keeps_clue_in_hand(clues, at, head, branches, later, open, parts, rest)
     }
 
     branches.append(parts)
+    later = rest
+  }
+
+  prove every at in group.open { is_dealt_with(clues[at].findings, at, head, branches) } by {
+    last_round_deals_with_clue(clues, at, head, branches, later)
   }
 
   branches
+}
+
+// Returns the copies that the open clues don't tie to `head`, and the prints that stay with it.
+fn next_copies(
+  clues: [Clue],
+  prints: [PrintId],
+  open: [Size],
+  head: PrintId,
+) -> (List<Group>, Group) {
+  proved require has_its_bearers(clues, prints, open)
+  claim parts_within(result.0, prints)
+    and result.1.prints.has(head)
+    and every print in result.1.prints { prints.has(print) }
+  claim every print: PrintId {
+    times_grouped(result.0, print) + result.1.prints.count_of(print) == prints.count_of(print)
+  }
+
+  claim have_their_bearers(clues, result.0)
+    and has_its_bearers(clues, result.1.prints, result.1.open)
+  claim if every at in open { clues[at].findings.get(head) is not some(:copied) } {
+    every at in open { result.1.open.has(at) or is_open_in(result.0, at) }
+  }
+
+  var parts = split(clues, prints, open)
+  own = parts.find_where(part => part.prints.has(head)) else panic("every print is in a part")
+  var later = parts.remove(own)
+  prove every at in open { later.open.has(at) or is_open_in(parts, at) }
+  if later.prints.size == 1 and sole_late_copy(clues, parts, head) is some(position) {
+    prove every at in later.open { clues[at].findings.get(head) is some(:copied) } by {
+      only_bearers_show(clues[at])
+    }
+
+    later = parts.remove(position)
+    later.prints.push(head)
+  }
+
+  (parts, later)
 }
 
 // Finds the one part whose own flaws all lie in footage that `head` is missing. They may have been
@@ -197,26 +264,65 @@ fn sole_late_copy(clues: [Clue], parts: [Group], head: PrintId) -> Size? {
 
 // Separates the prints into the smallest groups that keep each open clue's bearers together.
 fn split(clues: [Clue], prints: [PrintId], open: [Size]) -> List<Group> {
+  proved require has_its_bearers(clues, prints, open)
   claim parts_within(result, prints)
   claim every print: PrintId { times_grouped(result, print) == prints.count_of(print) }
+  claim have_their_bearers(clues, result)
+  claim every at: Size { is_open_in(result, at) == open.has(at) }
 
-  var tied = graph.UnionFind.new()
-  for at in open {
-    for bearer in clues[at].bearers { _ = tied.union(clues[at].bearers[0], bearer) }
-  }
-
+  var tied = tie_bearers(clues, open)
+  spec ties = tied
   var parts = List<Group>(), positions = Map<Int, Size>()
-  for print in prints {
+  for done, print in prints {
+    invariant every each: Int { tied.smallest_in_set(each) == ties.smallest_in_set(each) }
+    invariant parts_within(parts, prints) and every part in parts { part.open.size == 0 }
+    invariant every each: PrintId { times_grouped(parts, each) == prints[..done].count_of(each) }
+    invariant are_filed(prints[..done], ties, positions, parts)
+
     position = positions.get_or_insert(tied.find(print), parts.size)
     if position == parts.size { parts.push(Group { prints: [], open: [] }) }
     parts[position].prints.push(print)
   }
 
-  for at in open {
+  for done, at in open {
+    invariant every each: Int { tied.smallest_in_set(each) == ties.smallest_in_set(each) }
+    invariant parts_within(parts, prints)
+    invariant every each: PrintId { times_grouped(parts, each) == prints.count_of(each) }
+    invariant are_filed(prints, ties, positions, parts)
+    invariant have_their_bearers(clues, parts)
+    invariant every each: Size { is_open_in(parts, each) == open[..done].has(each) }
+
     position =
       positions.get(tied.find(clues[at].bearers[0])) else panic("a bearer is in its clue's group")
+    prove every bearer in clues[at].bearers { parts[position].prints.has(bearer) }
     parts[position].open.push(at)
   }
 
   parts
+}
+
+fn tie_bearers(clues: [Clue], open: [Size]) -> graph.UnionFind {
+  claim every at in open {
+    clues.get(at) is some(clue) and are_tied(result, clue.bearers[0], clue.bearers)
+  }
+
+  var tied = graph.UnionFind.new()
+  for done, at in open {
+    invariant every each in open[..done] {
+      clues.get(each) is some(clue) and are_tied(tied, clue.bearers[0], clue.bearers)
+    }
+
+    bearers = clues[at].bearers
+    for count, bearer in bearers {
+      invariant every each in open[..done] {
+        clues.get(each) is some(clue) and are_tied(tied, clue.bearers[0], clue.bearers)
+      }
+
+      invariant are_tied(tied, bearers[0], bearers[..count])
+
+      _ = tied.union(bearers[0], bearer)
+    }
+  }
+
+  tied
 }
