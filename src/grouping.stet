@@ -8,7 +8,10 @@ part proofs/grouping_fits
 import graph
 import ./clues { Clue, are_coherent, by_trust, gather, is_coherent }
 import ./inspection { Finding, Flaw, Inspection, PrintId, lacks_copied_flaw_of }
-import ./trees { Node, ends_in_prints, is_nested, is_one_tree, respects_copied_flaws, times_placed }
+import ./trees {
+  Node, accounts_for, ends_in_prints, explains, fits, is_above, is_accident, is_nested, is_one_tree,
+  respects_copied_flaws, times_placed,
+}
 
 spec fn nodes_within(nodes: [Node], prints: [PrintId]) -> Bool {
   every node in nodes {
@@ -80,7 +83,12 @@ fn arrange(inspection: Inspection, clues: [Clue]) -> List<Node>? {
     }
   }
 
+  claim if result is some(tree) {
+    every clue in clues { explains(tree, clue.findings) }
+  }
+
   everything = Group { prints: inspection.print_ids(), open: List.filled_by(clues.size, at => at) }
+  prove every at in 0..clues.size { everything.open[at] == at }
   grow(inspection, clues, everything)
 }
 
@@ -96,10 +104,18 @@ fn grow(inspection: Inspection, clues: [Clue], group: Group) -> List<Node>? {
     every print: PrintId { times_placed(tree, print) == group.prints.count_of(print) }
   }
 
+  claim if result is some(tree) { explains_all(tree, clues, group.open) }
+
   fork = try find_fork(inspection, clues, group)
+  prove repeats_no_print(fork)
+  prove every each in group.open { is_followed(clues[each].findings, each, fork, 0, []) } by {
+    nothing_grown_is_followed(clues[each].findings, each, fork)
+  }
+
   var below = List<Node>()
   for at, branch in fork.branches {
     invariant is_nested(below) and ends_in_prints(below)
+    invariant every each in group.open { is_followed(clues[each].findings, each, fork, at, below) }
     invariant every print: PrintId {
       times_placed(below, print) == times_grouped(fork.branches[..at], print)
     }
@@ -108,10 +124,22 @@ fn grow(inspection: Inspection, clues: [Clue], group: Group) -> List<Node>? {
       part_is_counted(fork.branches, at, print)
     }
 
-    below.append(try grow(inspection, clues, branch))
+    grown = try grow(inspection, clues, branch)
+    prove every each in group.open {
+      is_followed(clues[each].findings, each, fork, at + 1, below + grown)
+    } by {
+      branch_follows_clue(clues, each, fork, at, below, grown)
+    }
+
+    below.append(grown)
   }
 
-  [Node { print: fork.head, descendants: below.size }] + below
+  top = Node { print: fork.head, descendants: below.size }
+  prove every each in group.open { explains([top] + below, clues[each].findings) } by {
+    head_completes_clue(clues, each, fork, top, below)
+  }
+
+  [top] + below
 }
 
 // The order of the three tries matters. A print heads a group only if its physical flaws tie that

@@ -87,6 +87,7 @@ pub spec fn accounts_for(nodes: [Node], findings: [Finding], source: Int, first:
 
 // One accident, somewhere in the tree, would have left every print as it was found.
 pub spec fn explains(nodes: [Node], findings: [Finding]) -> Bool {
+  opaque
   any source in 0..nodes.size {
     any first in 0..nodes.size + 1 { accounts_for(nodes, findings, source, first) }
   }

@@ -230,3 +230,255 @@ spec fn are_filed(
       and parts[position].prints.has(print)
   }
 }
+
+// The nodes before `cut` don't show the flaw, those from there on don't lack it, and no branch
+// spans the cut.
+spec fn is_cut(nodes: [Node], findings: [Finding], cut: Int) -> Bool {
+  every at, node in nodes {
+    (if at < cut { at + node.descendants < cut })
+      and if node.print is some(print) {
+        allows(findings, print, if at < cut { :absent } else { :copied })
+      }
+  }
+}
+
+spec fn has_cut(nodes: [Node], findings: [Finding], first: Int, done: Int) -> Bool {
+  opaque
+  any cut in 0..nodes.size + 1 {
+    is_cut(nodes, findings, cut) and (first > 0 or cut == 0) and (first < done or cut == nodes.size)
+  }
+}
+
+// What's known of a clue once the first `done` branches have been grown into `below`.
+spec fn is_followed(findings: [Finding], at: Size, fork: Fork, done: Int, below: [Node]) -> Bool {
+  opaque
+  0 <= done <= fork.branches.size
+    and (if is_open_in(fork.branches[..done], at) { explains(below, findings) })
+    and every first in 0..fork.branches.size + 1 {
+      if is_settled_before(findings, fork.head, fork.branches, first) {
+        has_cut(below, findings, first, done)
+      }
+    }
+}
+
+spec fn is_unseen_in(nodes: [Node], findings: [Finding]) -> Bool {
+  every node in nodes {
+    if node.print is some(print) { allows(findings, print, :absent) }
+  }
+}
+
+spec fn repeats_no_print(fork: Fork) -> Bool {
+  every print: PrintId {
+    Int(fork.head == some(print)) + times_grouped(fork.branches, print) <= 1
+  }
+}
+
+spec fn explains_all(nodes: [Node], clues: [Clue], open: [Size]) -> Bool {
+  every at in open {
+    clues.get(at) is some(clue) and explains(nodes, clue.findings)
+  }
+}
+
+proof fn accident_moves(
+  before: [Node],
+  nodes: [Node],
+  after: [Node],
+  findings: [Finding],
+  source: Int,
+  first: Int,
+) {
+  require is_nested(nodes), accounts_for(nodes, findings, source, first)
+  require is_unseen_in(before, findings), is_unseen_in(after, findings)
+
+  spec whole = before + nodes + after
+  spec shift = before.size
+  claim accounts_for(whole, findings, shift + source, shift + first)
+
+  prove every between in shift + source..shift + nodes.size {
+    is_above(whole, between, shift + first) == is_above(nodes, between - shift, first)
+  }
+
+  prove is_accident(whole, shift + source, shift + first)
+  prove every node in 0..whole.size {
+    fits(whole, findings, shift + source, shift + first, node)
+  } by {
+    if shift <= node < shift + nodes.size {
+      prove fits(nodes, findings, source, first, node - shift)
+    }
+  }
+}
+
+proof fn neighbors_change_nothing(
+  before: [Node],
+  nodes: [Node],
+  after: [Node],
+  findings: [Finding],
+) {
+  require is_nested(nodes), explains(nodes, findings)
+  require is_unseen_in(before, findings), is_unseen_in(after, findings)
+  claim explains(before + nodes + after, findings)
+
+  prove every source in 0..nodes.size {
+    every first in 0..nodes.size + 1 {
+      if accounts_for(nodes, findings, source, first) { explains(before + nodes + after, findings) }
+    }
+  } by {
+    accident_moves(before, nodes, after, findings, source, first)
+    unfold explains(before + nodes + after, findings)
+  }
+
+  unfold explains(nodes, findings)
+}
+
+// Any print that shows an open clue is in one of the parts.
+proof fn bearers_are_grouped(clues: [Clue], at: Size, parts: [Group]) {
+  require have_their_bearers(clues, parts), is_open_in(parts, at), at < clues.size
+  claim every print: PrintId {
+    times_grouped(parts, print) > 0 or allows(clues[at].findings, print, :absent)
+  }
+
+  if parts.find_where(part => part.open.has(at)) is some(position) {
+    only_bearers_show(clues[at])
+    prove every print in clues[at].bearers { times_grouped(parts, print) > 0 } by {
+      part_is_counted(parts, position, print)
+    }
+  }
+}
+
+proof fn nothing_grown_is_followed(findings: [Finding], at: Size, fork: Fork) {
+  claim is_followed(findings, at, fork, 0, [])
+
+  prove is_cut([], findings, 0)
+  prove every first in 0..fork.branches.size + 1 { has_cut([], findings, first, 0) } by {
+    unfold has_cut([], findings, first, 0)
+  }
+}
+
+proof fn branch_keeps_cut(
+  below: [Node],
+  tree: [Node],
+  findings: [Finding],
+  first: Size,
+  done: Size,
+) {
+  require has_cut(below, findings, first, done), is_nested(tree)
+  require every node in tree {
+    if node.print is some(print) {
+      allows(findings, print, if done < first { :absent } else { :copied })
+    }
+  }
+
+  claim has_cut(below + tree, findings, first, done + 1)
+
+  unfold has_cut(below, findings, first, done)
+  if done < first {
+    prove is_cut(below, findings, below.size)
+    prove is_cut(below + tree, findings, below.size + tree.size)
+  } else {
+    prove every cut in 0..below.size + 1 {
+      if is_cut(below, findings, cut) { is_cut(below + tree, findings, cut) }
+    }
+  }
+
+  unfold has_cut(below + tree, findings, first, done + 1)
+}
+
+proof fn branch_follows_clue(
+  clues: [Clue],
+  at: Size,
+  fork: Fork,
+  done: Size,
+  below: [Node],
+  tree: [Node],
+) {
+  require at < clues.size, done < fork.branches.size
+
+  spec findings = clues[at].findings
+  spec branch = fork.branches[done]
+
+  require repeats_no_print(fork), have_their_bearers(clues, fork.branches)
+  require is_followed(findings, at, fork, done, below), is_nested(below)
+  require every print: PrintId {
+    times_placed(below, print) == times_grouped(fork.branches[..done], print)
+  }
+
+  require is_nested(tree), nodes_within(tree, branch.prints), explains_all(tree, clues, branch.open)
+
+  claim is_followed(findings, at, fork, done + 1, below + tree)
+
+  unfold is_followed(findings, at, fork, done, below)
+  prove every print in branch.prints {
+    fork.head != some(print) and times_placed(below, print) == 0
+  } by {
+    part_is_counted(fork.branches, done, print)
+  }
+
+  if branch.open.has(at) {
+    only_bearers_show(clues[at])
+    neighbors_change_nothing(below, tree, [], findings)
+  } else {
+    if is_open_in(fork.branches[..done], at) {
+      bearers_are_grouped(clues, at, fork.branches[..done])
+      neighbors_change_nothing([], below, tree, findings)
+    }
+  }
+
+  prove if is_open_in(fork.branches[..done + 1], at) { explains(below + tree, findings) }
+  prove every first in 0..fork.branches.size + 1 {
+    if is_settled_before(findings, fork.head, fork.branches, first) {
+      has_cut(below + tree, findings, first, done + 1)
+    }
+  } by {
+    branch_keeps_cut(below, tree, findings, first, done)
+  }
+
+  unfold is_followed(findings, at, fork, done + 1, below + tree)
+}
+
+proof fn cut_is_an_accident(top: Node, below: [Node], findings: [Finding], cut: Int) {
+  require top.descendants == below.size, 0 <= cut <= below.size, is_cut(below, findings, cut)
+  require if top.print is some(print) { allows(findings, print, :physical) } else { cut == 0 }
+  claim explains([top] + below, findings)
+
+  prove is_accident([top] + below, 0, cut + 1)
+  prove accounts_for([top] + below, findings, 0, cut + 1)
+
+  unfold explains([top] + below, findings)
+}
+
+proof fn head_completes_clue(clues: [Clue], at: Size, fork: Fork, top: Node, below: [Node]) {
+  require at < clues.size, top.print == fork.head, top.descendants == below.size
+
+  spec findings = clues[at].findings
+  spec done = fork.branches.size
+
+  require repeats_no_print(fork), have_their_bearers(clues, fork.branches), is_nested(below)
+  require is_dealt_with(findings, at, fork.head, fork.branches),
+    is_followed(findings, at, fork, done, below)
+
+  claim explains([top] + below, findings)
+
+  unfold is_followed(findings, at, fork, done, below)
+  if is_open_in(fork.branches, at) {
+    bearers_are_grouped(clues, at, fork.branches)
+    neighbors_change_nothing([top], below, [], findings)
+  }
+
+  prove every first in 0..done + 1 {
+    if is_settled_before(findings, fork.head, fork.branches, first) {
+      explains([top] + below, findings)
+    }
+  } by {
+    prove every cut in 0..below.size + 1 {
+      if is_cut(below, findings, cut) and (first > 0 or cut == 0) {
+        explains([top] + below, findings)
+      }
+    } by {
+      cut_is_an_accident(top, below, findings, cut)
+    }
+
+    unfold has_cut(below, findings, first, done)
+  }
+
+  unfold is_dealt_with(findings, at, fork.head, fork.branches)
+}
