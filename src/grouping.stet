@@ -3,7 +3,7 @@
 // It works from the top down. A flaw that no print of a group lacks can have begun at the head of
 // that group, so it's settled there. The flaws that are left tie the prints into smaller groups,
 // which are the branches. If a group can't be taken apart, no tree explains all of the clues.
-part proofs/grouping_fits
+part proofs/grouping_fits, proofs/grouping_succeeds
 
 import graph
 import ./clues { Clue, are_coherent, by_trust, gather, is_coherent }
@@ -295,7 +295,7 @@ fn split(clues: [Clue], prints: [PrintId], open: [Size]) -> List<Group> {
   proved require has_its_bearers(clues, prints, open)
   claim parts_within(result, prints)
   claim every print: PrintId { times_grouped(result, print) == prints.count_of(print) }
-  claim have_their_bearers(clues, result)
+  claim have_their_bearers(clues, result) and every part in result { holds_together(clues, part) }
   claim every at: Size { is_open_in(result, at) == open.has(at) }
 
   var tied = tie_bearers(clues, open)
@@ -305,7 +305,7 @@ fn split(clues: [Clue], prints: [PrintId], open: [Size]) -> List<Group> {
     invariant every each: Int { tied.smallest_in_set(each) == ties.smallest_in_set(each) }
     invariant parts_within(parts, prints) and every part in parts { part.open.size == 0 }
     invariant every each: PrintId { times_grouped(parts, each) == prints[..done].count_of(each) }
-    invariant are_filed(prints[..done], ties, positions, parts)
+    invariant are_filed(prints[..done], ties, positions, parts) and are_sets(ties, positions, parts)
 
     position = positions.get_or_insert(tied.find(print), parts.size)
     if position == parts.size { parts.push(Group { prints: [], open: [] }) }
@@ -316,7 +316,7 @@ fn split(clues: [Clue], prints: [PrintId], open: [Size]) -> List<Group> {
     invariant every each: Int { tied.smallest_in_set(each) == ties.smallest_in_set(each) }
     invariant parts_within(parts, prints)
     invariant every each: PrintId { times_grouped(parts, each) == prints.count_of(each) }
-    invariant are_filed(prints, ties, positions, parts)
+    invariant are_filed(prints, ties, positions, parts) and are_sets(ties, positions, parts)
     invariant have_their_bearers(clues, parts)
     invariant every each: Size { is_open_in(parts, each) == open[..done].has(each) }
 
@@ -324,6 +324,10 @@ fn split(clues: [Clue], prints: [PrintId], open: [Size]) -> List<Group> {
       positions.get(tied.find(clues[at].bearers[0])) else panic("a bearer is in its clue's group")
     prove every bearer in clues[at].bearers { parts[position].prints.has(bearer) }
     parts[position].open.push(at)
+  }
+
+  prove every position in 0..parts.size { holds_together(clues, parts[position]) } by {
+    set_holds_together(clues, open, ties, positions, parts, position)
   }
 
   parts
@@ -334,8 +338,11 @@ fn tie_bearers(clues: [Clue], open: [Size]) -> graph.UnionFind {
     clues.get(at) is some(clue) and are_tied(result, clue.bearers[0], clue.bearers)
   }
 
+  claim ties_no_more(clues, open, result)
+
   var tied = graph.UnionFind.new()
   for done, at in open {
+    invariant ties_no_more(clues, open, tied)
     invariant every each in open[..done] {
       clues.get(each) is some(clue) and are_tied(tied, clue.bearers[0], clue.bearers)
     }
@@ -346,7 +353,7 @@ fn tie_bearers(clues: [Clue], open: [Size]) -> graph.UnionFind {
         clues.get(each) is some(clue) and are_tied(tied, clue.bearers[0], clue.bearers)
       }
 
-      invariant are_tied(tied, bearers[0], bearers[..count])
+      invariant are_tied(tied, bearers[0], bearers[..count]) and ties_no_more(clues, open, tied)
 
       _ = tied.union(bearers[0], bearer)
     }
