@@ -1,6 +1,6 @@
 // The flaws that say something about descent, in the form that the search for a tree needs.
 import bitset { BitSet }
-import ./inspection { Finding, Flaw, Inspection, PrintId }
+import ./inspection { Finding, Flaw, Inspection, PrintId, lacks_copied_flaw_of }
 
 pub data Clue {
   findings: List<Finding>,
@@ -35,8 +35,37 @@ pub fn Clue.may_begin_on(self, print: PrintId) -> Bool {
   if @holder is some(holder) { holder == print } else { @findings[print] is :missing }
 }
 
+// The flaw is physical on one print at most, and no print that has it copied is barred from being
+// below that one.
+pub spec fn is_regular(flaws: [Flaw], findings: [Finding]) -> Bool {
+  opaque
+  every holder in 0..findings.size {
+    every print in 0..findings.size {
+      if findings[holder] is :physical and findings[print] is :physical | :copied {
+        not lacks_copied_flaw_of(flaws, print, holder)
+          and (print == holder or findings[print] is :copied)
+      }
+    }
+  }
+}
+
+// The clues are the flaws that were copied, with their findings unchanged.
+pub spec fn are_clues_of(flaws: [Flaw], clues: [Clue]) -> Bool {
+  (every clue in clues {
+    any flaw in flaws { flaw.findings == clue.findings }
+  })
+    and every flaw in flaws {
+      if flaw.findings.has(:copied) {
+        any clue in clues { clue.findings == flaw.findings }
+      }
+    }
+}
+
 pub fn gather(inspection: Inspection) -> List<Clue> {
   claim are_coherent(result, inspection.prints.size)
+  claim if (every flaw in inspection.flaws { is_regular(inspection.flaws, flaw.findings) }) {
+    are_clues_of(inspection.flaws, result)
+  }
 
   inspection.flaws.filter_map(flaw => clue_from(inspection, flaw))
 }
@@ -47,13 +76,27 @@ fn clue_from(inspection: Inspection, flaw: Flaw) -> Clue? {
     is_coherent(clue) and every bearer in clue.bearers { bearer < flaw.findings.size }
   }
 
+  claim if is_regular(inspection.flaws, flaw.findings) {
+    if result is some(clue) {
+      clue.findings == flaw.findings
+    } else {
+      not flaw.findings.has(:copied)
+    }
+  }
+
+  proof unfold is_regular(inspection.flaws, flaw.findings)
   holders = flaw.prints_with(:physical)
+  prove if holders.size > 1 {
+    holders.count_of(holders[0]) == 1 and holders[0] != holders[1]
+  }
+
   if holders.size > 1 { return none }
 
   // A print that can't be below the holder is left out, so that the other copies still can be.
   var findings = flaw.findings, carriers = List<PrintId>()
   for print, finding in flaw.findings {
     invariant findings.size == flaw.findings.size
+    invariant if is_regular(inspection.flaws, flaw.findings) { findings == flaw.findings }
     invariant every each: PrintId {
       carriers.has(each) == (each < print and findings[each] is :copied)
     }

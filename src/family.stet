@@ -1,8 +1,10 @@
 // The likely family tree of an inspection's prints, and how to get around in it.
 import ./grouping
+import ./histories { has_history }
 import ./inspection { Flaw, Finding, Inspection, PrintId, lacks_copied_flaw_of }
 import ./trees {
-  Node, ends_in_prints, is_above, is_child, is_one_tree, respects_copied_flaws, times_placed,
+  Node, contradicts, ends_in_prints, is_above, is_child, is_one_tree, respects_copied_flaws,
+  times_placed,
 }
 
 // A position in a Family's `nodes`. The top of the tree is 0.
@@ -27,6 +29,10 @@ pub type Family {
         not lacks_copied_flaw_of(@inspection.flaws, lower, upper)
       }
     }
+  }
+  // **If one history of copying could explain the whole list, no flaw contradicts the tree.**
+  claim if has_history(@inspection.flaws) {
+    every flaw in @inspection.flaws { not contradicts(@nodes, flaw.findings) }
   }
   // **Every surviving print is in the tree exactly once.**
   claim @places.size == @inspection.prints.size

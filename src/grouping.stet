@@ -6,11 +6,12 @@
 part proofs/grouping_fits, proofs/grouping_succeeds
 
 import graph
-import ./clues { Clue, are_coherent, by_trust, gather, is_coherent }
+import ./clues { Clue, are_clues_of, are_coherent, by_trust, gather, is_coherent, is_regular }
+import ./histories { History, flaw_begins_once, flaws_are_inherited, has_history }
 import ./inspection { Finding, Flaw, Inspection, PrintId, lacks_copied_flaw_of }
 import ./trees {
-  Node, accounts_for, ends_in_prints, explains, fits, is_above, is_accident, is_nested, is_one_tree,
-  respects_copied_flaws, times_placed,
+  Node, accounts_for, contradicts, ends_in_prints, explains, fits, is_above, is_accident, is_nested,
+  is_one_tree, respects_copied_flaws, times_placed,
 }
 
 spec fn nodes_within(nodes: [Node], prints: [PrintId]) -> Bool {
@@ -47,8 +48,21 @@ pub fn likely_tree(inspection: Inspection) -> List<Node> {
     times_placed(result, print) == Int(print < inspection.prints.size)
   }
 
+  claim if has_history(inspection.flaws) {
+    every flaw in inspection.flaws { not contradicts(result, flaw.findings) }
+  }
+
   clues = gather(inspection)
-  if arrange(inspection, clues) is some(tree) { return tree }
+  proof real_list_never_sticks(inspection, clues)
+  if arrange(inspection, clues) is some(tree) {
+    prove every flaw in inspection.flaws {
+      if has_history(inspection.flaws) { not contradicts(tree, flaw.findings) }
+    } by {
+      uncopied_flaw_fits(inspection.flaws, tree, flaw.findings)
+    }
+
+    return tree
+  }
 
   var kept = List<Clue>()
   keep_compatible(inspection, by_trust(clues), edit kept)
@@ -75,6 +89,7 @@ fn keep_compatible(inspection: Inspection, candidates: [Clue], edit kept: List<C
 
 fn arrange(inspection: Inspection, clues: [Clue]) -> List<Node>? {
   proved require are_coherent(clues, inspection.prints.size)
+  claim if never_sticks(inspection.flaws, clues) { result is not none }
   claim if result is some(tree) { is_one_tree(tree) and ends_in_prints(tree) }
   claim if result is some(tree) { respects_copied_flaws(inspection.flaws, tree) }
   claim if result is some(tree) {
@@ -105,6 +120,7 @@ fn grow(inspection: Inspection, clues: [Clue], group: Group) -> List<Node>? {
   }
 
   claim if result is some(tree) { explains_all(tree, clues, group.open) }
+  claim if never_sticks(inspection.flaws, clues) { result is not none }
 
   fork = try find_fork(inspection, clues, group)
   prove repeats_no_print(fork)
@@ -146,6 +162,7 @@ fn grow(inspection: Inspection, clues: [Clue], group: Group) -> List<Node>? {
 // group together, and a lost source with one copy is supposed only if that copy can't be the head.
 fn find_fork(inspection: Inspection, clues: [Clue], group: Group) -> Fork? {
   proved require has_no_repeats(group.prints) and has_its_bearers(clues, group.prints, group.open)
+  claim if never_sticks(inspection.flaws, clues) and group.prints.size > 0 { result is not none }
   claim if result is some(fork) { is_sound_fork(clues, group.open, fork.head, fork.branches) }
   claim if result is some(fork) { parts_within(fork.branches, group.prints) }
   claim if result is some(fork) and fork.head is some(head) {
@@ -164,7 +181,25 @@ fn find_fork(inspection: Inspection, clues: [Clue], group: Group) -> Fork? {
   proof lost_head_deals_with_clues(clues, group, open, parts)
   if parts.size > 1 { return Fork { head: none, branches: parts } }
 
-  for print in group.prints {
+  spec needs_head =
+    never_sticks(inspection.flaws, clues) and group.prints.size > 0 and open.size == group.open.size
+  prove if needs_head {
+    holds_together(clues, group)
+      and any head in group.prints { is_true_head(inspection.flaws, clues, group, head) }
+  } by {
+    prove times_grouped(parts, group.prints[0]) > 0
+    prove every print in group.prints {
+      times_grouped(parts, print) > 0 and parts[0].prints.has(print)
+    }
+
+    unsplit_group_has_a_head(inspection.flaws, clues, group, parts[0])
+  }
+
+  for tried, print in group.prints {
+    invariant if needs_head {
+      every head in group.prints[..tried] { not is_true_head(inspection.flaws, clues, group, head) }
+    }
+
     if branches_under(inspection, clues, group, print) is some(branches) {
       return Fork { head: print, branches }
     }
@@ -188,6 +223,10 @@ fn branches_under(
 ) -> List<Group>? {
   require group.prints.has(head)
   proved require has_no_repeats(group.prints) and has_its_bearers(clues, group.prints, group.open)
+  claim if holds_together(clues, group) and is_true_head(inspection.flaws, clues, group, head) {
+    result is not none
+  }
+
   claim if result is some(copies) { is_sound_fork(clues, group.open, head, copies) }
   claim if result is some(copies) {
     parts_within(copies, group.prints) and may_head(inspection.flaws, head, group.prints)
@@ -204,6 +243,10 @@ fn branches_under(
 
   var branches = List<Group>(), later = group
   while later.prints.size > 1 {
+    invariant if holds_together(clues, group) {
+      holds_together(clues, later) or settles_any(clues, later, head)
+    }
+
     invariant later.prints.has(head) and every at in later.open { group.open.has(at) }
     invariant parts_within(branches, group.prints)
       and every print in later.prints { group.prints.has(print) }
@@ -218,6 +261,18 @@ fn branches_under(
       not (clues[at].may_begin_on(head) and clues[at].is_lacked_by_none(later.prints))
     })
 
+    prove if holds_together(clues, later) and can_release_copies(clues, group.open, head) {
+      settles_any(clues, later, head)
+    } by {
+      prove every print: PrintId {
+        times_grouped(branches, print) >= 0 and later.prints.count_of(print) <= 1
+      }
+
+      prove is_knot(clues, later)
+      unfold can_release_copies(clues, group.open, head)
+    }
+
+    prove if settles_any(clues, later, head) { open.size < later.open.size }
     if open.size == later.open.size { return none }
 
     (parts, rest) = next_copies(clues, later.prints, open, head)
@@ -255,6 +310,7 @@ fn next_copies(
     times_grouped(result.0, print) + result.1.prints.count_of(print) == prints.count_of(print)
   }
 
+  claim holds_together(clues, result.1) or settles_any(clues, result.1, head)
   claim have_their_bearers(clues, result.0)
     and has_its_bearers(clues, result.1.prints, result.1.open)
   claim if every at in open { clues[at].findings.get(head) is not some(:copied) } {
@@ -281,9 +337,21 @@ fn next_copies(
 // physical there, so they're no reason to suppose a lost source in between. If there are several
 // such parts, nothing says which was made from `head` itself.
 fn sole_late_copy(clues: [Clue], parts: [Group], head: PrintId) -> Size? {
+  claim if result is some(position) {
+    parts.get(position) is some(part) and has_late_flaw(clues, part, head)
+  }
+
   var found = List<Size>()
   for position, part in parts {
+    invariant every each in found {
+      parts.get(each) is some(late) and has_late_flaw(clues, late, head)
+    }
+
     own = part.open.filter(at => suits_lost_head(clues[at], part))
+    prove if own.size > 0 {
+      part.open.has(own[0]) and settles_on(clues[own[0]], none, part.prints)
+    }
+
     if own.size > 0 and own.all(at => clues[at].may_begin_on(head)) { found.push(position) }
   }
 

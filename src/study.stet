@@ -1,6 +1,7 @@
 // Everything that's worked out from an inspection list, once, before the screen opens.
 import ./family { Family }
 import ./generations { Generation, are_generations_of, count_generations }
+import ./histories { has_history }
 import ./inspection { FlawId, Inspection, PrintId, SceneId }
 import ./origins { Trace, are_traces_of, trace_flaw }
 import ./trees { contradicts }
@@ -38,6 +39,9 @@ pub fn Study.contradictions(self, scene: SceneId?) -> List<FlawId> {
       == (contradicts(@family.nodes, flaw.findings)
         and (scene is none or scene == some(flaw.scene)))
   }
+
+  claim every id in result { id < @traces.size }
+  claim if has_history(@family.inspection.flaws) { result.first() is none }
 
   var flaws = List<FlawId>()
   for id, traced in @traces {
