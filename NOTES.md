@@ -1,7 +1,7 @@
 # Notes
 
 ## Open questions about the spec
-None.
+- Should the program point to the one finding that's behind many contradictions? By rule 2, a single false "copied" on a print bars its real copies from being below it, so each flaw that they have from it is listed too. In test/large.py, 250 such mistakes give 1,230 contradictions. Today they're all listed alike, and a barred print's explanation names the flaw that bars it.
 
 ## Rules that must always hold
 1. Missing footage never counts as evidence that a flaw is absent.
