@@ -45,6 +45,9 @@ pub spec fn History.date_of(self, findings: [Finding]) -> Int? {
   opaque
 
   claim if result is some(flaw) { @leaves(findings, flaw) }
+  claim if result is none {
+    every flaw in 0..@events.size + 1 { not @leaves(findings, flaw) }
+  }
 
   range_list(0, @events.size + 1).find_where(flaw => @leaves(findings, flaw))
 }
@@ -62,6 +65,30 @@ pub spec fn History.gives(self, flaws: [Flaw]) -> Bool {
 pub spec fn has_history(flaws: [Flaw]) -> Bool {
   opaque
   any history: History { history.gives(flaws) }
+}
+
+// A claim about lists that have a history would say nothing if none had. Here the original is
+// damaged, copied and lost, and its copy is damaged both before and after it's copied in turn.
+pub proof fn example_has_a_history(flaws: [Flaw]) {
+  require flaws.size == 3
+  require flaws[0].findings == [:copied, :missing],
+    flaws[1].findings == [:physical, :copied],
+    flaws[2].findings == [:physical, :absent]
+  claim has_history(flaws)
+
+  history = History {
+    events: [:damage(0), :copying(0), :damage(2), :copying(2), :damage(2)],
+    survivors: [2, 4],
+  }
+
+  prove history.shows(0, 1) is :copied and history.leaves(flaws[0].findings, 1)
+  prove history.shows(0, 3) is :physical
+    and history.shows(1, 3) is :copied
+    and history.leaves(flaws[1].findings, 3)
+  prove history.shows(0, 5) is :physical
+    and history.shows(1, 5) is :absent
+    and history.leaves(flaws[2].findings, 5)
+  prove history.gives(flaws)
 }
 
 // What holds of any two prints and two flaws, whatever the history.
