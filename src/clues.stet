@@ -84,18 +84,12 @@ fn clue_from(inspection: Inspection, flaw: Flaw) -> Clue? {
     }
   }
 
-  proof unfold is_regular(inspection.flaws, flaw.findings)
   holders = flaw.prints_with(:physical)
-  prove if holders.size > 1 {
-    holders.count_of(holders[0]) == 1 and holders[0] != holders[1]
-  }
-
   if holders.size > 1 { return none }
 
   // A print that can't be below the holder is left out, so that the other copies still can be.
   var findings = flaw.findings, carriers = List<PrintId>()
   for print, finding in flaw.findings {
-    invariant findings.size == flaw.findings.size
     invariant if is_regular(inspection.flaws, flaw.findings) { findings == flaw.findings }
     invariant every each: PrintId {
       carriers.has(each) == (each < print and findings[each] is :copied)

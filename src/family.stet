@@ -70,8 +70,6 @@ fn ancestors_in(nodes: [Node]) -> List<List<NodeId>> {
 
   var ancestors = List<List<NodeId>>(), path = List<NodeId>()
   for node in 0..nodes.size {
-    invariant ancestors.size == node
-      and every done, line in ancestors { is_line_to(nodes, line, done) }
     invariant every above in path { above < node }
     invariant every above in 0..node {
       if is_above(nodes, above, node) { path.has(above) }

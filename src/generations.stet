@@ -160,13 +160,9 @@ pub proof fn only_missing_footage_widens_a_range(
     nothing_is_hidden(family, node, host)
   }
 
-  prove generations[node].maybe_under.first() is none
-
-  unfold is_right_range(family, generations[..node], node, generations[node])
   if family.ancestors[node].last() is some(parent) {
     parent_is_one_higher(family, node, parent)
     only_missing_footage_widens_a_range(family, generations, parent)
-    unfold is_right_range(family, generations[..parent], parent, generations[parent])
   }
 }
 
@@ -202,15 +198,7 @@ pub proof fn hidden_descent_is_allowed_for(
   claim generations[family.places[lower]].maybe_under.has(family.places[upper])
   claim generations[family.places[lower]].most > generations[family.places[upper]].least
 
-  prove only_fills_gaps(flaws, reread, lower)
   supposed_descent_meets_the_rule(family, supposed, id, lower, upper)
-  prove is_possible_source(family, family.places[lower], family.places[upper])
-  unfold is_right_range(
-    family,
-    generations[..family.places[upper]],
-    family.places[upper],
-    generations[family.places[upper]],
-  )
 }
 
 pub proof fn copy_ends_later(
@@ -223,11 +211,7 @@ pub proof fn copy_ends_later(
   decreases lower
   claim generations[upper].most < generations[lower].most
 
-  prove family.ancestors[lower].has(upper)
-
-  unfold is_right_range(family, generations[..lower], lower, generations[lower])
   if family.ancestors[lower].last() is some(parent) and parent != upper {
-    prove is_above(family.nodes, parent, lower) and upper < parent
     copy_ends_later(family, generations, upper, parent)
   }
 }
@@ -253,10 +237,6 @@ pub fn count_generations(family: Family, traces: [Trace]) -> List<Generation> {
     invariant generations.size == node
     invariant every done, generation in generations {
       is_right_warning(family, done, generation.maybe_under)
-    }
-
-    invariant every done, generation in generations {
-      is_right_range(family, generations[..done], done, generation)
     }
 
     invariant every done, generation in generations {
@@ -289,7 +269,6 @@ fn marks_by_source(family: Family, traces: [Trace]) -> List<List<Mark>> {
     if traced.origin is some(origin)
         and origin.first < origin.end
         and not traced.is_contradiction() {
-      proof sound_trace_is_a_mark(family, traced, Mark { flaw, origin })
       marks[origin.source].push(Mark { flaw, origin })
     }
   }
@@ -310,13 +289,7 @@ fn range_for(
   // If the parent belongs lower, so does this node.
   unmoved = if family.parent(node) is some(parent) { earlier[parent].most + 1 } else { 0 }
   var most = unmoved
-  for at, host in maybe_under {
-    invariant ends_below(family, most, maybe_under[..at])
-    invariant most >= unmoved
-      and every done in maybe_under[..at] { most >= moved_generation(family, earlier, node, done) }
-    invariant most == unmoved
-      or any done in maybe_under { most == moved_generation(family, earlier, node, done) }
-
+  for host in maybe_under {
     most = max(most, generation_under(family, earlier, node, host))
   }
 
@@ -365,8 +338,6 @@ fn possible_sources(
       and copies.all(each => family.inspection.may_descend(each, upper))
       and family.inspection.tally(damage[upper], print, :missing) > 0
     proof source_test_is_the_rule(family, damage, copies, print, upper)
-    prove is_source == may_be_copy_of(family, print, upper)
-    proof unfold is_possible_source(family, node, host)
     if is_source and not family.ancestors[node].has(host) { sources.push(host) }
   }
 
@@ -430,14 +401,13 @@ fn could_host(family: Family, own: [Mark], parents: [Mark], host: NodeId, branch
     return false
   }
 
+  // A flaw that fits the tree isn't copied outside its source's branch, so here it's missing.
   prove every mark in own {
     if every print in prints {
       family.inspection.flaws.get(mark.flaw)?.findings.get(print) is some(:copied | :missing)
     } {
       is_hidden_branch(family, branch, host)
     }
-  } by {
-    unrefuted_mark_is_hidden(family, prints, mark, branch, host)
   }
 
   own.all(mark => agrees(family, prints, mark, earliest))

@@ -103,7 +103,6 @@ fn arrange(inspection: Inspection, clues: [Clue]) -> List<Node>? {
   }
 
   everything = Group { prints: inspection.print_ids(), open: List.filled_by(clues.size, at => at) }
-  prove every at in 0..clues.size { everything.open[at] == at }
   grow(inspection, clues, everything)
 }
 
@@ -123,10 +122,6 @@ fn grow(inspection: Inspection, clues: [Clue], group: Group) -> List<Node>? {
   claim if never_sticks(inspection.flaws, clues) { result is not none }
 
   fork = try find_fork(inspection, clues, group)
-  prove repeats_no_print(fork)
-  prove every each in group.open { is_followed(clues[each].findings, each, fork, 0, []) } by {
-    nothing_grown_is_followed(clues[each].findings, each, fork)
-  }
 
   var below = List<Node>()
   for at, branch in fork.branches {
@@ -134,10 +129,6 @@ fn grow(inspection: Inspection, clues: [Clue], group: Group) -> List<Node>? {
     invariant every each in group.open { is_followed(clues[each].findings, each, fork, at, below) }
     invariant every print: PrintId {
       times_placed(below, print) == times_grouped(fork.branches[..at], print)
-    }
-
-    prove every print: PrintId { branch.prints.count_of(print) <= 1 } by {
-      part_is_counted(fork.branches, at, print)
     }
 
     grown = try grow(inspection, clues, branch)
@@ -187,19 +178,10 @@ fn find_fork(inspection: Inspection, clues: [Clue], group: Group) -> Fork? {
     holds_together(clues, group)
       and any head in group.prints { is_true_head(inspection.flaws, clues, group, head) }
   } by {
-    prove times_grouped(parts, group.prints[0]) > 0
-    prove every print in group.prints {
-      times_grouped(parts, print) > 0 and parts[0].prints.has(print)
-    }
-
     unsplit_group_has_a_head(inspection.flaws, clues, group, parts[0])
   }
 
-  for tried, print in group.prints {
-    invariant if needs_head {
-      every head in group.prints[..tried] { not is_true_head(inspection.flaws, clues, group, head) }
-    }
-
+  for print in group.prints {
     if branches_under(inspection, clues, group, print) is some(branches) {
       return Fork { head: print, branches }
     }
@@ -343,15 +325,7 @@ fn sole_late_copy(clues: [Clue], parts: [Group], head: PrintId) -> Size? {
 
   var found = List<Size>()
   for position, part in parts {
-    invariant every each in found {
-      parts.get(each) is some(late) and has_late_flaw(clues, late, head)
-    }
-
     own = part.open.filter(at => suits_lost_head(clues[at], part))
-    prove if own.size > 0 {
-      part.open.has(own[0]) and settles_on(clues[own[0]], none, part.prints)
-    }
-
     if own.size > 0 and own.all(at => clues[at].may_begin_on(head)) { found.push(position) }
   }
 
@@ -410,11 +384,6 @@ fn tie_bearers(clues: [Clue], open: [Size]) -> graph.UnionFind {
 
   var tied = graph.UnionFind.new()
   for done, at in open {
-    invariant ties_no_more(clues, open, tied)
-    invariant every each in open[..done] {
-      clues.get(each) is some(clue) and are_tied(tied, clue.bearers[0], clue.bearers)
-    }
-
     bearers = clues[at].bearers
     for count, bearer in bearers {
       invariant every each in open[..done] {

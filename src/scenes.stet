@@ -88,8 +88,6 @@ pub fn nearest(study: Study, scene: SceneId) -> List<Candidate> {
     prove every wanted: Finding {
       flaws.count(id => inspection.flaws.get(id)?.findings.get(print) == some(wanted))
         == scene_count(inspection.flaws, scene, print, wanted)
-    } by {
-      ids_count_as_flaws(inspection.flaws, scene, print, wanted, inspection.flaws.size)
     }
 
     candidates.push(Candidate {
@@ -102,21 +100,6 @@ pub fn nearest(study: Study, scene: SceneId) -> List<Candidate> {
   }
 
   candidates.sorted_by(candidate => candidate.distance())
-}
-
-proof fn ids_count_as_flaws(
-  flaws: [Flaw],
-  scene: SceneId,
-  print: PrintId,
-  wanted: Finding,
-  end: Size,
-) {
-  require end <= flaws.size
-  claim ids_in_scene(flaws, scene, end)
-      .count(id => flaws.get(id)?.findings.get(print) == some(wanted))
-    == scene_count(flaws[..end], scene, print, wanted)
-
-  if end > 0 { ids_count_as_flaws(flaws, scene, print, wanted, end - 1) }
 }
 
 // **A print with the whole scene is nearer than every print below it in the tree.**

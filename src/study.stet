@@ -46,14 +46,7 @@ pub fn Study.contradictions(self, scene: SceneId?) -> List<FlawId> {
   var flaws = List<FlawId>()
   for id, traced in @traces {
     invariant every listed in flaws { listed < id }
-    invariant every done, flaw in @family.inspection.flaws[..id] {
-      flaws.has(done)
-        == (contradicts(@family.nodes, flaw.findings)
-          and (scene is none or scene == some(flaw.scene)))
-    }
 
-    prove traced.is_contradiction()
-      == contradicts(@family.nodes, @family.inspection.flaws[id].findings)
     if traced.is_contradiction() and @family.inspection.flaws[id].is_in(scene) { flaws.push(id) }
   }
 

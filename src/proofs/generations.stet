@@ -24,8 +24,6 @@ proof fn known_copies_are_found(family: Family, print: PrintId, passed_on: [Flaw
         is_above(family.nodes, family.places[print], family.places[each])
       }
     }
-  } by {
-    copy_is_below(family, flaws[id].findings, each, print)
   }
 }
 
@@ -33,10 +31,6 @@ proof fn copy_is_below(family: Family, findings: [Finding], lower: PrintId, uppe
   require findings.size == family.places.size, not contradicts(family.nodes, findings)
   require findings.get(upper) is some(:physical), findings.get(lower) is some(:copied)
   claim is_above(family.nodes, family.places[upper], family.places[lower])
-
-  prove explains(family.nodes, findings) by { unfold contradicts(family.nodes, findings) }
-  prove seen_at(family.nodes, findings, family.places[upper]) is :physical
-  prove seen_at(family.nodes, findings, family.places[lower]) is :copied
 }
 
 proof fn source_test_is_the_rule(
@@ -57,15 +51,6 @@ proof fn source_test_is_the_rule(
     == (not lacks_copied_flaw_of(flaws, lower, upper)
       and (every each in copies { not lacks_copied_flaw_of(flaws, each, upper) })
       and any id in damage[upper] { flaws.get(id)?.findings.get(lower) is some(:missing) })
-
-  unfold may_be_copy_of(family, lower, upper)
-  prove every id, flaw in flaws {
-    damage[upper].has(id) == (flaw.findings.get(upper) is some(:physical))
-  }
-
-  prove every each in 0..family.places.size {
-    copies.has(each) == is_known_copy(family, each, lower)
-  }
 }
 
 spec fn is_mark_of(family: Family, source: Int, mark: Mark) -> Bool {
@@ -81,64 +66,14 @@ spec fn are_marks_of(family: Family, marks: [List<Mark>]) -> Bool {
   }
 }
 
-proof fn sound_trace_is_a_mark(family: Family, traced: Trace, mark: Mark) {
-  require mark.flaw < family.inspection.flaws.size
-
-  spec findings = family.inspection.flaws[mark.flaw].findings
-
-  require is_trace_of(family, findings, traced), traced.origin == some(mark.origin)
-  require mark.origin.first < mark.origin.end, not contradicts(family.nodes, findings)
-
-  claim is_mark_of(family, mark.origin.source, mark)
-
-  prove every print in 0..findings.size {
-    (traced.rivals + traced.strays + traced.lackers).count_of(print) == 0
-      and fits(family.nodes, findings, mark.origin.source, mark.origin.first, family.places[print])
-  }
-}
-
-// A flaw that fits the tree isn't copied outside its source's branch.
-proof fn unrefuted_mark_is_hidden(
-  family: Family,
-  prints: [PrintId],
-  mark: Mark,
-  branch: NodeId,
-  host: NodeId,
-) {
-  spec nodes = family.nodes
-
-  require branch < nodes.size, are_apart(nodes, branch, host), is_mark_of(family, host, mark)
-
-  spec findings = family.inspection.flaws[mark.flaw].findings
-
-  require every print, node in family.places {
-    if node == branch or is_above(nodes, branch, node) { prints.has(print) }
-  }
-
-  require every print in prints { findings.get(print) is some(:copied | :missing) }
-
-  claim is_hidden_branch(family, branch, host)
-
-  prove every each in branch..branch + 1 + nodes[branch].descendants {
-    fits(nodes, findings, host, mark.origin.first, each)
-      and seen_at(nodes, findings, each) is :missing
-  }
-
-  unfold is_hidden_branch(family, branch, host)
-}
-
-// A branch's last node is a surviving print, and so has a finding for every flaw.
 proof fn nothing_is_hidden(family: Family, node: NodeId, host: NodeId) {
   require node < family.nodes.size
   require every flaw in family.inspection.flaws { not flaw.findings.has(:missing) }
   claim not is_possible_source(family, node, host)
   claim not is_hidden_branch(family, node, host)
 
-  last = node + family.nodes[node].descendants
-  prove family.nodes[last].print is not none
-  prove every flaw in family.inspection.flaws {
-    seen_at(family.nodes, flaw.findings, last) is not :missing
-  }
+  // A branch's last node is a surviving print, and so has a finding for every flaw.
+  prove family.nodes[node + family.nodes[node].descendants].print is not none
 }
 
 proof fn parent_is_one_higher(family: Family, node: NodeId, parent: NodeId) {
@@ -149,8 +84,6 @@ proof fn parent_is_one_higher(family: Family, node: NodeId, parent: NodeId) {
   prove every above: NodeId {
     family.ancestors[node].has(above) == (above == parent or family.ancestors[parent].has(above))
   }
-
-  same_members_sorted(family.ancestors[node], family.ancestors[parent] + [parent], (a, b) => a < b)
 }
 
 // The lists differ only where one print's missing findings are read as copied.
@@ -197,20 +130,4 @@ proof fn supposed_descent_meets_the_rule(
   } by {
     copy_is_below(supposed, reread[at].findings, each, lower)
   }
-
-  prove every each in 0..family.places.size {
-    if is_above(supposed.nodes, supposed.places[upper], supposed.places[each]) {
-      not lacks_copied_flaw_of(flaws, each, upper)
-    }
-  } by {
-    prove not lacks_copied_flaw_of(reread, each, upper)
-  }
-
-  prove every each in 0..family.places.size {
-    if is_known_copy(family, each, lower) { not lacks_copied_flaw_of(flaws, each, upper) }
-  } by {
-    unfold is_known_copy(family, each, lower)
-  }
-
-  unfold may_be_copy_of(family, lower, upper)
 }

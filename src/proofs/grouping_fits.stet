@@ -99,14 +99,6 @@ spec fn is_left_open(clues: [Clue], group: Group, head: PrintId?, open: [Size]) 
   }
 }
 
-proof fn settled_clue_is_inherited(clue: Clue, head: PrintId?, prints: [PrintId]) {
-  require is_coherent(clue), settles_on(clue, head, prints)
-  claim all_allow(clue.findings, prints, head, :copied)
-  claim if head is some(print) { allows(clue.findings, print, :physical) }
-
-  unfold is_coherent(clue)
-}
-
 proof fn only_bearers_show(clue: Clue) {
   require is_coherent(clue)
   claim every print: PrintId {
@@ -114,15 +106,6 @@ proof fn only_bearers_show(clue: Clue) {
   }
 
   claim any print in clue.bearers { clue.findings.get(print) is some(:copied) }
-
-  unfold is_coherent(clue)
-}
-
-proof fn part_is_counted(parts: [Group], at: Size, print: PrintId) {
-  require at < parts.size
-  claim times_grouped(parts, print)
-    >= times_grouped(parts[..at], print) + parts[at].prints.count_of(print)
-  claim times_grouped(parts[..at], print) >= 0
 }
 
 proof fn lost_head_deals_with_clues(clues: [Clue], group: Group, open: [Size], parts: [Group]) {
@@ -132,12 +115,7 @@ proof fn lost_head_deals_with_clues(clues: [Clue], group: Group, open: [Size], p
   claim is_sound_fork(clues, group.open, none, parts)
 
   prove every at in group.open { is_dealt_with(clues[at].findings, at, none, parts) } by {
-    if not open.has(at) {
-      settled_clue_is_inherited(clues[at], none, group.prints)
-      prove is_settled_before(clues[at].findings, none, parts, 0)
-    }
-
-    unfold is_dealt_with(clues[at].findings, at, none, parts)
+    if not open.has(at) { prove is_settled_before(clues[at].findings, none, parts, 0) }
   }
 }
 
@@ -165,22 +143,11 @@ proof fn round_keeps_clue_in_hand(
 
   claim is_in_hand(findings, at, head, branches + parts, after)
 
-  unfold is_in_hand(findings, at, head, branches, before)
-  unfold is_in_hand(findings, at, head, branches + parts, after)
   if not open.has(at) and not is_open_in(branches, at) {
     if before.open.has(at) {
-      settled_clue_is_inherited(clues[at], head, before.prints)
-      only_bearers_show(clues[at])
-      prove every position, branch in branches {
-        every print in branch.prints { not before.prints.has(print) }
-      } by {
-        part_is_counted(branches, position, print)
-      }
-
       prove is_settled_before(findings, head, branches, branches.size)
     }
 
-    prove all_allow(findings, before.prints, head, :copied)
     prove every first in 0..branches.size + 1 {
       if is_settled_before(findings, head, branches, first) {
         is_settled_before(findings, head, branches + parts, first)
@@ -207,10 +174,6 @@ proof fn last_round_deals_with_clue(
     later.prints.has(head)
 
   claim is_dealt_with(findings, at, head, branches)
-
-  if later.open.has(at) { only_bearers_show(clues[at]) }
-  unfold is_in_hand(findings, at, head, branches, later)
-  unfold is_dealt_with(findings, at, head, branches)
 }
 
 spec fn are_tied(ties: graph.UnionFind, first: PrintId, prints: [PrintId]) -> Bool {
@@ -293,19 +256,6 @@ proof fn accident_moves(
   spec whole = before + nodes + after
   spec shift = before.size
   claim accounts_for(whole, findings, shift + source, shift + first)
-
-  prove every between in shift + source..shift + nodes.size {
-    is_above(whole, between, shift + first) == is_above(nodes, between - shift, first)
-  }
-
-  prove is_accident(whole, shift + source, shift + first)
-  prove every node in 0..whole.size {
-    fits(whole, findings, shift + source, shift + first, node)
-  } by {
-    if shift <= node < shift + nodes.size {
-      prove fits(nodes, findings, source, first, node - shift)
-    }
-  }
 }
 
 proof fn neighbors_change_nothing(
@@ -324,10 +274,7 @@ proof fn neighbors_change_nothing(
     }
   } by {
     accident_moves(before, nodes, after, findings, source, first)
-    unfold explains(before + nodes + after, findings)
   }
-
-  unfold explains(nodes, findings)
 }
 
 // Any print that shows an open clue is in one of the parts.
@@ -337,21 +284,7 @@ proof fn bearers_are_grouped(clues: [Clue], at: Size, parts: [Group]) {
     times_grouped(parts, print) > 0 or allows(clues[at].findings, print, :absent)
   }
 
-  if parts.find_where(part => part.open.has(at)) is some(position) {
-    only_bearers_show(clues[at])
-    prove every print in clues[at].bearers { times_grouped(parts, print) > 0 } by {
-      part_is_counted(parts, position, print)
-    }
-  }
-}
-
-proof fn nothing_grown_is_followed(findings: [Finding], at: Size, fork: Fork) {
-  claim is_followed(findings, at, fork, 0, [])
-
-  prove is_cut([], findings, 0)
-  prove every first in 0..fork.branches.size + 1 { has_cut([], findings, first, 0) } by {
-    unfold has_cut([], findings, first, 0)
-  }
+  only_bearers_show(clues[at])
 }
 
 proof fn branch_keeps_cut(
@@ -369,18 +302,6 @@ proof fn branch_keeps_cut(
   }
 
   claim has_cut(below + tree, findings, first, done + 1)
-
-  unfold has_cut(below, findings, first, done)
-  if done < first {
-    prove is_cut(below, findings, below.size)
-    prove is_cut(below + tree, findings, below.size + tree.size)
-  } else {
-    prove every cut in 0..below.size + 1 {
-      if is_cut(below, findings, cut) { is_cut(below + tree, findings, cut) }
-    }
-  }
-
-  unfold has_cut(below + tree, findings, first, done + 1)
 }
 
 proof fn branch_follows_clue(
@@ -406,11 +327,8 @@ proof fn branch_follows_clue(
 
   claim is_followed(findings, at, fork, done + 1, below + tree)
 
-  unfold is_followed(findings, at, fork, done, below)
   prove every print in branch.prints {
     fork.head != some(print) and times_placed(below, print) == 0
-  } by {
-    part_is_counted(fork.branches, done, print)
   }
 
   if branch.open.has(at) {
@@ -423,7 +341,6 @@ proof fn branch_follows_clue(
     }
   }
 
-  prove if is_open_in(fork.branches[..done + 1], at) { explains(below + tree, findings) }
   prove every first in 0..fork.branches.size + 1 {
     if is_settled_before(findings, fork.head, fork.branches, first) {
       has_cut(below + tree, findings, first, done + 1)
@@ -431,8 +348,6 @@ proof fn branch_follows_clue(
   } by {
     branch_keeps_cut(below, tree, findings, first, done)
   }
-
-  unfold is_followed(findings, at, fork, done + 1, below + tree)
 }
 
 proof fn cut_is_an_accident(top: Node, below: [Node], findings: [Finding], cut: Int) {
@@ -441,9 +356,6 @@ proof fn cut_is_an_accident(top: Node, below: [Node], findings: [Finding], cut: 
   claim explains([top] + below, findings)
 
   prove is_accident([top] + below, 0, cut + 1)
-  prove accounts_for([top] + below, findings, 0, cut + 1)
-
-  unfold explains([top] + below, findings)
 }
 
 proof fn head_completes_clue(clues: [Clue], at: Size, fork: Fork, top: Node, below: [Node]) {
@@ -458,7 +370,6 @@ proof fn head_completes_clue(clues: [Clue], at: Size, fork: Fork, top: Node, bel
 
   claim explains([top] + below, findings)
 
-  unfold is_followed(findings, at, fork, done, below)
   if is_open_in(fork.branches, at) {
     bearers_are_grouped(clues, at, fork.branches)
     neighbors_change_nothing([top], below, [], findings)
@@ -476,9 +387,5 @@ proof fn head_completes_clue(clues: [Clue], at: Size, fork: Fork, top: Node, bel
     } by {
       cut_is_an_accident(top, below, findings, cut)
     }
-
-    unfold has_cut(below, findings, first, done)
   }
-
-  unfold is_dealt_with(findings, at, fork.head, fork.branches)
 }

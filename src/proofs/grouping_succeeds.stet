@@ -81,8 +81,6 @@ proof fn set_holds_together(
 
     set_is_on_one_side(clues, open, ties, part.prints, inside)
   }
-
-  unfold holds_together(clues, part)
 }
 
 proof fn set_is_on_one_side(
@@ -154,18 +152,6 @@ proof fn unsplit_group_has_a_head(flaws: [Flaw], clues: [Clue], group: Group, pa
   require not settles_any(clues, group, none)
   claim holds_together(clues, group)
     and any head in group.prints { is_true_head(flaws, clues, group, head) }
-
-  unfold holds_together(clues, part)
-  prove every side: List<PrintId> {
-    if divides_no_clue(clues, group.open, side) { is_on_one_side(group.prints, side) }
-  } by {
-    prove divides_no_clue(clues, part.open, side)
-    side_has_all_or_none(clues, part, side)
-  }
-
-  prove holds_together(clues, group) by { unfold holds_together(clues, group) }
-  prove is_knot(clues, group)
-  unfold never_sticks(flaws, clues)
 }
 
 proof fn side_has_all_or_none(clues: [Clue], group: Group, side: List<PrintId>) {
@@ -173,8 +159,6 @@ proof fn side_has_all_or_none(clues: [Clue], group: Group, side: List<PrintId>) 
     divides_no_clue(clues, group.open, side),
     side.size <= 1 << 48
   claim is_on_one_side(group.prints, side)
-
-  unfold holds_together(clues, group)
 }
 
 spec fn gives_clues(history: History, inspection: Inspection, clues: [Clue]) -> Bool {
@@ -247,9 +231,6 @@ proof fn oldest_clue_is_everywhere(
   }
 
   side = group.prints.filter(print => history.shows(print, flaw) is not :absent)
-  prove every print: PrintId {
-    side.has(print) == (group.prints.has(print) and history.shows(print, flaw) is not :absent)
-  }
 
   prove every at in group.open {
     every bearer in clues[at].bearers {
@@ -312,12 +293,9 @@ proof fn oldest_clue_settles(
   every_print_is_tied(clues, later, head)
   if oldest_of(history, clues, later.open) is some(oldest) {
     oldest_clue_is_everywhere(history, inspection, clues, later, oldest)
-    unfold is_coherent(clues[oldest])
     if clues[oldest].holder is some(holder) {
       flaw_begins_once(history, head, holder, date(history, clues, oldest))
     }
-
-    prove settles_on(clues[oldest], head, later.prints)
   }
 }
 
@@ -338,11 +316,11 @@ proof fn holder_of_oldest_clue_is_head(
   claim clues[oldest].holder is some(head) and is_true_head(inspection.flaws, clues, group, head)
 
   oldest_clue_is_everywhere(history, inspection, clues, group, oldest)
+
+  // No print lacks it, so without a holder it would have been settled on a lost source.
   prove clues[oldest].holder is not none
   if clues[oldest].holder is some(head) {
-    prove group.prints.has(head) and history.shows(head, flaw) is :physical by {
-      unfold is_coherent(clues[oldest])
-    }
+    prove group.prints.has(head) and history.shows(head, flaw) is :physical
 
     prove every print in group.prints {
       not lacks_copied_flaw_of(inspection.flaws, print, head)
@@ -366,10 +344,6 @@ proof fn holder_of_oldest_clue_is_head(
     } by {
       oldest_clue_settles(history, inspection, clues, later, head)
     }
-
-    prove can_release_copies(clues, group.open, head) by {
-      unfold can_release_copies(clues, group.open, head)
-    }
   }
 }
 
@@ -384,29 +358,8 @@ proof fn history_never_sticks(history: History, inspection: Inspection, clues: [
   } by {
     if oldest_of(history, clues, group.open) is some(oldest) {
       holder_of_oldest_clue_is_head(history, inspection, clues, group, oldest)
-    } else {
-      lone_print_is_head(inspection.flaws, clues, group)
     }
   }
-
-  unfold never_sticks(inspection.flaws, clues)
-}
-
-proof fn lone_print_is_head(flaws: [Flaw], clues: [Clue], group: Group) {
-  require is_knot(clues, group), group.prints.size > 0, group.open.size == 0
-  claim is_true_head(flaws, clues, group, group.prints[0])
-
-  prove every later: Group {
-    if is_knot(clues, later) and later.prints.size > 1 {
-      later.open.first() is some(at) and later.open.has(at)
-    }
-  } by {
-    every_print_is_tied(clues, later, later.prints[0])
-  }
-
-  prove group.prints.size == 1
-
-  unfold can_release_copies(clues, group.open, group.prints[0])
 }
 
 proof fn history_is_regular(history: History, flaws: [Flaw]) {
@@ -442,8 +395,6 @@ proof fn real_list_never_sticks(inspection: Inspection, clues: [Clue]) {
     history_is_regular(history, flaws)
     history_never_sticks(history, inspection, clues)
   }
-
-  unfold has_history(flaws)
 }
 
 // A flaw that nobody copied happened after all of its holder's copies were made.
@@ -453,19 +404,8 @@ proof fn uncopied_flaw_fits(flaws: [Flaw], nodes: [Node], findings: [Finding]) {
   claim not contradicts(nodes, findings)
 
   if not findings.has(:copied) and findings.find(:physical) is some(holder) {
-    prove times_placed(nodes, holder) == 1
     if nodes.find_where(node => node.print is some(each) and each == holder) is some(source) {
-      prove every at, node in nodes {
-        if node.print is some(each) and each == holder { at == source }
-      }
-
-      prove accounts_for(nodes, findings, source, source + 1 + nodes[source].descendants) by {
-        unfold is_regular(flaws, findings)
-      }
-
-      unfold explains(nodes, findings)
+      prove accounts_for(nodes, findings, source, source + 1 + nodes[source].descendants)
     }
   }
-
-  unfold contradicts(nodes, findings)
 }

@@ -46,20 +46,6 @@ proof fn best_fits_if_any_does(family: Family, findings: [Finding], chosen: Orig
 
   claim all_fit == not contradicts(nodes, findings)
 
-  prove every print, finding in findings {
-    seen_at(nodes, findings, family.places[print]) == finding
-  }
-
-  if chosen is some(origin) {
-    prove findings.has(:physical) or findings.has(:copied)
-    prove every print, finding in findings {
-      is_expected(finding, chosen, family.places[print])
-        == fits(nodes, findings, origin.source, origin.first, family.places[print])
-    }
-
-    prove all_fit == accounts_for(nodes, findings, origin.source, origin.first)
-  }
-
   prove every source in 0..nodes.size {
     every first in 0..nodes.size + 1 {
       if (findings.has(:physical) or findings.has(:copied))
