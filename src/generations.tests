@@ -83,6 +83,22 @@ test "even the top print may belong under one that's below it" {
   expect standings("mpcc mapm pmmc")[0] == "generation 0 to 3, under B, under C"
 }
 
+test "a print may have one of a lost source's flaws without the others" {
+  expect ranges("cma caa")[1] == (1, 2)
+}
+
+test "a print may share a lost source that the rest of its branch can't" {
+  expect ranges("maca ccma")[..2] == [(2, 3), (2, 2)]
+}
+
+test "a flaw that's put down to a print's missing footage may have come from above it" {
+  expect ranges("pca mca") == [(1, 2), (2, 3), (1, 1)]
+}
+
+test "a print may share a flaw that's put down to another's missing footage" {
+  expect ranges("cpaa cmam")[3] == (1, 2)
+}
+
 test "a node is always in a later generation than its parent" (seed: u64) {
   study = Study.new(misread_history(seed))
   for node, generation in study.generations {

@@ -41,6 +41,10 @@ test "a print that may be a copy comes after its possible source" {
   expect ranking("ccc / pcm / apm") == "1A 2B 3C"
 }
 
+test "a print isn't first because it's missing the spot of a lost source's flaw" {
+  expect ranking("aap / cma caa") == "1C 2A 2B"
+}
+
 test "prints that may each be a copy of the other share a rank" {
   expect ranking("cc / pm / mp") == "1A 1B"
 }
