@@ -154,6 +154,27 @@ test "a print's range and warning allow for each source that its missing footage
   }
 }
 
+// This knows nothing of where flaws began. It leaves out lists with contradictions, in which one
+// finding can change which flaws win, and flaws that no print lacks, which move every print alike.
+test "no generation is called exact if a spot that the print is missing could make it later" (
+  seed: u64,
+) {
+  for list in drawn_lists(seed) {
+    study = Study.new(list)
+    if study.contradictions(none).size > 0 { continue }
+    for id, flaw in list.flaws {
+      if study.traces[id].origin is none or not flaw.findings.has(:absent) { continue }
+      for print in flaw.prints_with(:missing) {
+        generation = study.generation_of(print)
+        if generation.least < generation.most { continue }
+        supposed = Study.new(with_finding(list, id, print, :copied))
+        expect supposed.contradictions(none).size > 0
+          or supposed.generation_of(print).least <= generation.most
+      }
+    }
+  }
+}
+
 test "no warning names a print whose copied flaws are lacked" (seed: u64) {
   for list in drawn_lists(seed) {
     study = Study.new(list)
