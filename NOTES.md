@@ -10,7 +10,7 @@
 4. If one history of copying could explain the whole list, no flaw is called a contradiction.
 5. Every surviving print is in the tree exactly once.
 6. A print is never offered as nearest the original for a scene that it doesn't have.
-7. Missing footage is never taken as clean in a generation or a rank. If reading one missing finding as copied would put a print below the one on which that flaw is physical, with no new contradiction, its range ends after that one's first generation, and a warning names that one.
+7. Missing footage is never taken as clean in a generation or a rank. If reading one missing finding as copied would put a print below the one on which that flaw is physical, with no new contradiction, its range ends after that one's first generation, and a warning names that one. In a list with no contradictions, a print's generation is never exact if it's missing the spot of a flaw that one print shows and another lacks, and reading that as copied would make it later with no contradiction.
 8. A print is never said to maybe belong under one whose copied flaws it demonstrably lacks.
 9. With no missing footage, every generation is exact and has no such warning.
 
@@ -29,6 +29,8 @@
 - No lost source is put between a print and its copy for flaws in footage that the print is missing, unless several of its copies each need one.
 - A print's known copies, in README.md's rule for ranges, are those that have one of its physical flaws copied. A flaw that contradicts the tree doesn't count.
 - A print may be said to belong under one that's below it in the tree, and that goes for the top print too. Its own copies' ranges still end later than its own.
+- A flaw that no print lacks, in the branch that holds both a print and the flaw's origin, widens no range, since it could have come from the head of that branch.
+- A "may come from a lost source" warning names one flaw, the one that ends the range latest, and only if nothing else ends it as late.
 - A range counts from the first generation of the print that it may belong under, even if that one has a range too.
 - Prints that are equally near the original share a rank.
 - Narrowing to a scene filters the evidence and the contradictions. The tree still comes from the whole film.

@@ -1,6 +1,6 @@
 // The flaws that say something about descent, in the form that the search for a tree needs.
-import bitset { BitSet }
 import ./inspection { Finding, Flaw, Inspection, PrintId, lacks_copied_flaw_of }
+import ./spreads { Spread }
 
 pub data Clue {
   findings: List<Finding>,
@@ -115,33 +115,20 @@ fn clue_from(inspection: Inspection, flaw: Flaw) -> Clue? {
 pub fn by_trust(clues: [Clue]) -> List<Clue> {
   claim every clue in result { clues.has(clue) }
 
-  spreads = clues.map(clue => spread_of(clue))
+  spreads = clues.map(clue => Spread.new(clue.findings))
   doubts = spreads.map(spread => doubt(spread, spreads))
   order = List.filled_by(clues.size, at => at).sorted_by(at => doubts[at])
   order.map(at => clues[at])
 }
 
-data Spread { bearers: BitSet, lackers: BitSet }
-
-fn spread_of(clue: Clue) -> Spread {
-  var lackers = BitSet.new()
-  for print, finding in clue.findings {
-    if finding is :absent { lackers.add(print) }
-  }
-
-  Spread { bearers: BitSet.of(clue.bearers), lackers }
-}
-
-// How many clues clash with this one for each that agrees with it, counting itself. Two clash if
-// they're seen together, and each is also seen without the other.
+// How many clues clash with this one for each that agrees with it, counting itself.
 fn doubt(spread: Spread, everyone: [Spread]) -> F64 {
   var clashing = 0, agreeing = 0
   for other in everyone {
-    if not spread.bearers.has_any(other.bearers) { continue }
-    match (spread.bearers.has_any(other.lackers), other.bearers.has_any(spread.lackers)) {
-      (true, true) => clashing += 1
-      (false, false) => agreeing += 1
-      else => {}
+    match spread.relation_to(other) {
+      :clashing => clashing += 1
+      :agreeing => agreeing += 1
+      :neither => {}
     }
   }
 

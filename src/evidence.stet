@@ -32,6 +32,15 @@ pub fn about_node(study: Study, node: NodeId, scene: SceneId?) -> List<Line> {
     lines.push(:warning("It may belong under {hosts}. The footage that would tell is missing."))
   }
 
+  if generation.maybe_had is some(id) {
+    flaw = family.inspection.flaw_label(id)
+    lines.push(
+      :warning(
+        "It may come from a lost source that had {flaw}. The footage that would tell is missing."
+      )
+    )
+  }
+
   add_section(edit lines, "Flaws that began here", began)
   add_section(edit lines, "Flaws from above", inherited)
   if family.nodes[node].print is some(print) {

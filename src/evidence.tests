@@ -63,3 +63,12 @@ test "a print whose place is left open by missing footage says so" {
     )
   )
 }
+
+test "a reel that may have had a flaw from a lost source says which" {
+  name = each("B", "Lost source 1")
+  lines = about(name, "caa / cma")
+  expect lines[0] == :title("{name}, generation 1 to 2")
+  expect lines[2] == :warning(
+    "It may come from a lost source that had f2 (s2). The footage that would tell is missing."
+  )
+}

@@ -90,6 +90,9 @@ fn ancestors_in(nodes: [Node]) -> List<List<NodeId>> {
 // The first node after this one's descendants.
 pub fn Family.end(self, node: NodeId) -> NodeId { node + 1 + @nodes[node].descendants }
 
+// Whether the node is `branch` or is below it.
+pub fn Family.holds(self, branch: NodeId, node: NodeId) -> Bool { branch <= node < @end(branch) }
+
 pub fn Family.parent(self, node: NodeId) -> NodeId? {
   claim (result is none) == (node == 0)
   claim if result is some(parent) { is_child(@nodes, parent, node) }

@@ -8,6 +8,7 @@ part proofs/generations
 import ./family { Family, NodeId }
 import ./inspection { Finding, Flaw, FlawId, PrintId, is_damage_of, lacks_copied_flaw_of }
 import ./origins { Origin, Trace, are_traces_of, is_trace_of }
+import ./spreads { Spread }
 import ./trees { Node, accounts_for, contradicts, explains, fits, is_above, is_child, seen_at }
 
 pub data Generation {
@@ -15,6 +16,8 @@ pub data Generation {
   most: Size,
   // The branches that this node might belong in, because it's missing the footage that would tell.
   maybe_under: List<NodeId>,
+  // A flaw that it may have had from a lost source, if that would put it later than those do.
+  maybe_had: FlawId?,
 } where least <= most
 
 pub fn Generation.label(self) -> Text {
@@ -22,7 +25,7 @@ pub fn Generation.label(self) -> Text {
 }
 
 // A flaw that fits the tree and was passed on.
-data Mark { flaw: FlawId, origin: Origin }
+data Mark { flaw: FlawId, origin: Origin, spread: Spread }
 
 // Where both nodes are surviving prints, the first lacks none of the host's copied flaws.
 spec fn may_be_under(family: Family, node: Int, host: Int) -> Bool {
@@ -107,7 +110,33 @@ spec fn moved_generation(family: Family, earlier: [Generation], node: Int, host:
   shared.most + (depth - shared.least) + (line.size - parting)
 }
 
-// A range ends at the latest generation that the node's parent or one of its hosts gives it.
+// The flaw fits the tree, and began on `source`, where nobody can see it. The node is a print
+// that's missing the spot, or else it's that lost source and some print is.
+spec fn is_hidden_flaw(family: Family, node: Int, id: Int, source: Int) -> Bool {
+  opaque
+  nodes = family.nodes
+  flaw = family.inspection.flaws.get(id) else return false
+  not flaw.findings.has(:physical)
+    and (any first in 0..nodes.size { accounts_for(nodes, flaw.findings, source, first) })
+    and if nodes.get(node)?.print is some(print) {
+      flaw.findings.get(print) is some(:missing)
+    } else {
+      node == source and flaw.findings.has(:missing)
+    }
+}
+
+// README.md's rule: the node's line is moved under the reel on which the flaw began, or if that's
+// in its own line, the node goes down by one.
+spec fn ends_at_flaw(family: Family, earlier: [Generation], node: Int, id: Int, most: Int) -> Bool {
+  any source in 0..family.nodes.size {
+    host = if are_apart(family.nodes, node, source) { source } else { node }
+    is_hidden_flaw(family, node, id, source)
+      and most == moved_generation(family, earlier, node, host)
+  }
+}
+
+// A range ends at the latest generation that the node's parent, one of its hosts or the flaw that
+// it may have had gives it.
 spec fn is_right_range(
   family: Family,
   earlier: [Generation],
@@ -127,13 +156,17 @@ spec fn is_right_range(
     and (every host in generation.maybe_under {
       generation.most >= moved_generation(family, earlier, node, host)
     })
-    and (generation.most == unmoved or any host in generation.maybe_under {
-      generation.most == moved_generation(family, earlier, node, host)
-    })
+    and if generation.maybe_had is some(id) {
+      ends_at_flaw(family, earlier, node, id, generation.most)
+    } else {
+      generation.most == unmoved or any host in generation.maybe_under {
+        generation.most == moved_generation(family, earlier, node, host)
+      }
+    }
 }
 
-// **A warning names every source that missing footage may hide, and nothing that it doesn't hide. A
-// range is just as wide as its warnings make it.**
+// **A warning names every print whose physical flaw missing footage may hide, and nothing that it
+// doesn't hide. A range is just as wide as its warnings make it.**
 pub spec fn are_generations_of(family: Family, generations: [Generation]) -> Bool {
   generations.size == family.nodes.size and every node, generation in generations {
     is_right_warning(family, node, generation.maybe_under)
@@ -153,6 +186,7 @@ pub proof fn only_missing_footage_widens_a_range(
   decreases node
   claim generations[node].least == generations[node].most
     and generations[node].maybe_under.size == 0
+    and generations[node].maybe_had is none
 
   prove every host in generations[node].maybe_under {
     not is_possible_source(family, node, host) and not is_hidden_branch(family, node, host)
@@ -252,7 +286,7 @@ pub fn count_generations(family: Family, traces: [Trace]) -> List<Generation> {
 
     maybe_under.sort()
     maybe_under.dedup()
-    generations.push(range_for(family, generations, node, maybe_under))
+    generations.push(range_for(family, marks, generations, node, maybe_under))
   }
 
   generations
@@ -269,7 +303,8 @@ fn marks_by_source(family: Family, traces: [Trace]) -> List<List<Mark>> {
     if traced.origin is some(origin)
         and origin.first < origin.end
         and not traced.is_contradiction() {
-      marks[origin.source].push(Mark { flaw, origin })
+      spread = Spread.new(family.inspection.flaws[flaw].findings)
+      marks[origin.source].push(Mark { flaw, origin, spread })
     }
   }
 
@@ -278,10 +313,12 @@ fn marks_by_source(family: Family, traces: [Trace]) -> List<List<Mark>> {
 
 fn range_for(
   family: Family,
+  marks: [List<Mark>],
   earlier: [Generation],
   node: NodeId,
   take maybe_under: List<NodeId>,
 ) -> Generation {
+  proved require are_marks_of(family, marks)
   claim result.maybe_under == old maybe_under and result.least == family.ancestors[node].size
   claim is_right_range(family, earlier, node, result)
     and ends_below(family, result.most, result.maybe_under)
@@ -293,7 +330,85 @@ fn range_for(
     most = max(most, generation_under(family, earlier, node, host))
   }
 
-  Generation { least: family.ancestors[node].size, most, maybe_under }
+  (end, maybe_had) = allow_for_hidden_flaws(family, marks, earlier, node, most)
+  Generation { least: family.ancestors[node].size, most: end, maybe_under, maybe_had }
+}
+
+// Returns where a range that reaches `most` has to end, and the flaw that makes that later, if any.
+fn allow_for_hidden_flaws(
+  family: Family,
+  marks: [List<Mark>],
+  earlier: [Generation],
+  node: NodeId,
+  most: Size,
+) -> (Size, FlawId?) {
+  proved require are_marks_of(family, marks)
+  claim if result.1 is some(id) {
+    result.0 > most and ends_at_flaw(family, earlier, node, id, result.0)
+  } else {
+    result.0 == most
+  }
+
+  var end = most, hidden: FlawId? = none
+  for source, own in marks {
+    invariant if hidden is some(id) {
+      end > most and ends_at_flaw(family, earlier, node, id, end)
+    } else {
+      end == most
+    }
+
+    is_in_line = family.holds(source, node) or family.holds(node, source)
+    moved = generation_under(family, earlier, node, if is_in_line { node } else { source })
+    if moved <= end { continue }
+    mark = own.first_where(each => may_have_had(family, marks, node, each)) else continue
+    prove is_hidden_flaw(family, node, mark.flaw, source)
+    (end, hidden) = (moved, mark.flaw)
+  }
+
+  (end, hidden)
+}
+
+// Whether the node may have had this flaw from a lost source that the tree doesn't put above it.
+fn may_have_had(family: Family, marks: [List<Mark>], node: NodeId, mark: Mark) -> Bool {
+  claim if result and is_mark_of(family, mark.origin.source, mark) {
+    is_hidden_flaw(family, node, mark.flaw, mark.origin.source)
+  }
+
+  if family.nodes[node].print is some(print) { return may_hide(family, marks, print, mark) }
+
+  // If a print had this flaw of a lost source without another, that source would be two reels.
+  flaws = family.inspection.flaws
+  mark.origin.source == node and flaws[mark.flaw].prints_with(:missing).any(print => {
+    marks[node].any(other => flaws[other.flaw].findings[print] is :absent)
+      and not family.holds(family.places[print], node)
+      and may_hide(family, marks, print, mark)
+  })
+}
+
+// Whether the print's missing footage may have had this flaw copied, and that would change the
+// tree. Even a flaw that's put down to its own missing footage may have come from above.
+fn may_hide(family: Family, marks: [List<Mark>], print: PrintId, mark: Mark) -> Bool {
+  claim if result {
+    family.inspection.flaws.get(mark.flaw) is some(flaw)
+      and flaw.findings.get(print) is some(:missing)
+      and not flaw.findings.has(:physical)
+  }
+
+  (node, source) = (family.places[print], mark.origin.source)
+  findings = family.inspection.flaws[mark.flaw].findings
+  if findings[print] is not :missing or mark.origin.reaches(node) or findings.has(:physical) {
+    return false
+  }
+
+  // It can only come to clash with a flaw that began in the source's line or in the print's.
+  supposed = mark.spread.with_bearer(print)
+  for _, reel in reverse family.ancestors[node] + [node] + family.ancestors[source] + [source] {
+    if marks[reel].any(other => supposed.relation_to(other.spread) is :clashing) { return false }
+  }
+
+  // If no print in the branch that holds them both lacks it, it could have come from there.
+  shared = family.ancestors[node].last_where(above => family.holds(above, source)) else 0
+  family.prints_in(shared).any(each => findings[each] is :absent)
 }
 
 // The node's generation if its line were moved under `host`, from where their two lines part.

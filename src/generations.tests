@@ -30,7 +30,8 @@ test "a print may be as deep as the branches that its missing footage hides" {
 }
 
 test "one flaw that's absent keeps a print out of a branch, and out of all inside it" {
-  expect ranges("cccam cccaa ccaam")[4] == (1, 1)
+  expect standings("cccam cccaa ccaam")[4] == "generation 1 to 2"
+  expect standings("cccaa ccaam")[4] == "generation 1"
 }
 
 test "copies go down with the print that they were made from" {
@@ -85,6 +86,16 @@ test "even the top print may belong under one that's below it" {
 
 test "a print may have one of a lost source's flaws without the others" {
   expect ranges("cma caa")[1] == (1, 2)
+}
+
+test "that lost source would then be two reels, so its copies may be later too" {
+  expect ranges("cma caa") == [(2, 3), (1, 2), (1, 1)]
+  expect ranges("cma") == [(2, 2), (1, 2), (1, 1)]
+}
+
+test "a flaw widens no range if the print couldn't have it, or would stay where it is" {
+  expect ranges("maca ccaa") == [(2, 2), (2, 2), (2, 2), (1, 1)]
+  expect ranges("cm ca") == [(2, 2), (1, 1)]
 }
 
 test "a print may share a lost source that the rest of its branch can't" {
@@ -155,7 +166,8 @@ test "a print's range and warning allow for each source that its missing footage
 }
 
 // This knows nothing of where flaws began. It leaves out lists with contradictions, in which one
-// finding can change which flaws win, and flaws that no print lacks, which move every print alike.
+// finding can change which flaws win, flaws that no print shows, and those that none lacks, which
+// move every print alike.
 test "no generation is called exact if a spot that the print is missing could make it later" (
   seed: u64,
 ) {
@@ -199,6 +211,7 @@ test "whatever else a list says, only missing footage widens a range" (seed: u64
 
     for generation in Study.new(Inspection.new(list.prints, list.scenes, flaws)).generations {
       expect generation.least == generation.most and generation.maybe_under.is_empty()
+      expect generation.maybe_had is none
     }
   }
 }
@@ -262,6 +275,59 @@ fn model_hosts(study: Study, node: NodeId) -> List<NodeId> {
   nodes.filter(host => model_is_source(study, node, host) or model_can_sink(study, node, host))
 }
 
+fn model_clash(one: [Finding], other: [Finding]) -> Bool {
+  pairs = List.filled_by(one.size, print => (one[print], other[print]))
+  pairs.any(pair => pair is (:physical | :copied, :physical | :copied))
+    and pairs.any(pair => pair is (:physical | :copied, :absent))
+    and pairs.any(pair => pair is (:absent, :physical | :copied))
+}
+
+// README.md's rule for a print that's missing the spot of a flaw that's physical nowhere. Returns
+// each flaw that it may have had, with the node that its line would be moved under.
+fn model_hidden_flaws(study: Study, node: NodeId) -> List<(FlawId, NodeId)> {
+  (family, flaws) = (study.family, study.family.inspection.flaws)
+  print = family.nodes[node].print else return model_older_flaws(study, node)
+  sound = List.filled_by(flaws.size, id => id).filter(id => not study.traces[id].is_contradiction())
+  var hidden = List<(FlawId, NodeId)>()
+  for id in sound {
+    origin = study.traces[id].origin else continue
+    var findings = copy flaws[id].findings
+    if findings[print] is not :missing or findings.has(:physical) or origin.reaches(node) {
+      continue
+    }
+
+    findings[print] = :copied
+    if sound.any(other => model_clash(findings, flaws[other].findings)) { continue }
+
+    sources_line = family.ancestors[origin.source] + [origin.source]
+    shared = family.ancestors[node].filter(above => sources_line.has(above)).max() else 0
+    if not family.prints_in(shared).any(each => findings[each] is :absent) { continue }
+    is_in_line = sources_line.has(node) or family.ancestors[node].has(origin.source)
+    hidden.push((id, if is_in_line { node } else { origin.source }))
+  }
+
+  hidden
+}
+
+// The flaws of a lost source that some other print may have had without the rest of them.
+fn model_older_flaws(study: Study, node: NodeId) -> List<(FlawId, NodeId)> {
+  family = study.family
+  var own = List<FlawId>(), older = List<(FlawId, NodeId)>()
+  for id, traced in study.traces {
+    if traced.origin?.source == node and not traced.is_contradiction() { own.push(id) }
+  }
+
+  for print, place in family.places {
+    lacks_one = own.any(id => family.inspection.flaws[id].findings[print] is :absent)
+    if not lacks_one or family.ancestors[node].has(place) { continue }
+    for (id, _) in model_hidden_flaws(study, place) {
+      if own.has(id) { older.push((id, node)) }
+    }
+  }
+
+  older
+}
+
 // Counts the copyings up the node's line to where it parts from the host's, and then those up the
 // host's.
 fn model_moved(family: Family, latest: [Int], node: NodeId, host: NodeId) -> Int {
@@ -289,9 +355,15 @@ test "every warning and range is the one that a slow model gives" (seed: u64) {
         most = max(most, model_moved(study.family, latest, node, host))
       }
 
+      later = model_hidden_flaws(study, node)
+        .map(((id, host)) => (id, model_moved(study.family, latest, node, host)))
+        .filter(((_, moved)) => moved > most)
+      most = later.map(((_, moved)) => moved).max() else most
+
       latest.push(most)
-      expect generation
-        == Generation { least: study.family.ancestors[node].size, most, maybe_under: hosts }
+      expect (generation.least, generation.most) == (study.family.ancestors[node].size, most)
+      expect generation.maybe_under == hosts
+      expect if generation.maybe_had is some(id) { later.has((id, most)) } else { later.is_empty() }
     }
   }
 }

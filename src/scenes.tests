@@ -42,7 +42,7 @@ test "a print that may be a copy comes after its possible source" {
 }
 
 test "a print isn't first because it's missing the spot of a lost source's flaw" {
-  expect ranking("aap / cma caa") == "1C 2A 2B"
+  expect ranking("aap / cma caa") == "1C 2B 3A"
 }
 
 test "prints that may each be a copy of the other share a rank" {

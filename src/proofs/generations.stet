@@ -55,6 +55,7 @@ proof fn source_test_is_the_rule(
 
 spec fn is_mark_of(family: Family, source: Int, mark: Mark) -> Bool {
   family.inspection.flaws.get(mark.flaw) is some(flaw)
+    and mark.origin.source == source
     and mark.origin.first < mark.origin.end
     and is_above(family.nodes, source, mark.origin.first)
     and accounts_for(family.nodes, flaw.findings, source, mark.origin.first)

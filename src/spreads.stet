@@ -1,0 +1,35 @@
+// Which prints show a flaw and which lack it, in a form that's quick to compare with another's.
+import bitset { BitSet }
+import ./inspection { Finding, PrintId }
+
+pub type Spread { bearers: BitSet, lackers: BitSet }
+
+// Two flaws that are seen together clash if each is also seen without the other, and agree if
+// neither is. No tree explains both of two that clash.
+pub type Relation = clashing | agreeing | neither
+
+pub fn Spread.new(findings: [Finding]) -> Spread {
+  var bearers = BitSet.new(), lackers = BitSet.new()
+  for print, finding in findings {
+    if finding is :physical | :copied { bearers.add(print) }
+    if finding is :absent { lackers.add(print) }
+  }
+
+  Spread { bearers, lackers }
+}
+
+// The spread if a print that's missing the footage had the flaw there.
+pub fn Spread.with_bearer(self, print: PrintId) -> Spread {
+  var bearers = copy @bearers
+  bearers.add(print)
+  Spread { bearers, lackers: @lackers }
+}
+
+pub fn Spread.relation_to(self, other: Spread) -> Relation {
+  if not @bearers.has_any(other.bearers) { return :neither }
+  match (@bearers.has_any(other.lackers), other.bearers.has_any(@lackers)) {
+    (true, true) => :clashing
+    (false, false) => :agreeing
+    else => :neither
+  }
+}
