@@ -1,6 +1,7 @@
 // A Session runs the view with no terminal.
 import extra/tui { Frame }
 import ./fixtures { jumbled_list, list_of, misread_history, sample }
+import ./sheet
 
 const up = "\x1b[A"
 const down = "\x1b[B"
@@ -144,6 +145,18 @@ test "a narrowed tree marks each print's rank, and selects the nearest" (seed: u
   if candidates.first() is some(best) {
     expect ui.highlighted_text(frame).contains("{list.prints[best.print]} #1")
   }
+}
+
+test "a long name doesn't hide a print's rank, or that it has only part of the scene" {
+  list = sheet.parse("""
+    flaw,scene,Deutsche Kinemathek 16mm copy,BFI National Archive nitrate print
+    Hair,Quay,a,m
+    Dust,Quay,m,m
+    """)
+  var app = App {}, session = ui.Session.new((80, 24))
+  session.send_keys("s\r")
+  expect left_rows(render(Study.new(list), edit app, edit session).text())[1..]
+    == ["├─ • Deutsche Kinemathek … #1 part", "└─ • BFI National Archive… missing"]
 }
 
 test "the contradictions are narrowed too, until Esc" {
