@@ -1,5 +1,6 @@
 import random
 import ./fixtures { drawn_lists }
+import ./inspection { Inspection }
 
 fn drawn_rows(study: Study, take branches: Branches, columns: Size) -> List<Text> {
   var session = ui.Session.new((columns, study.family.nodes.size + 1))
@@ -84,6 +85,38 @@ test "the screen has each print once, and below none whose copied flaws it lacks
       }
 
       expect seen.sorted() == list.print_ids()
+    }
+  }
+}
+
+// Each row from its marker on, without the scroll bar.
+fn narrowed_rows(study: Study, take branches: Branches, size: (Int, Int)) -> List<Text> {
+  var session = ui.Session.new(size)
+  frame = session.render((edit provider) => with ui.View = edit provider {
+    show(study, edit branches, 0)
+  })
+
+  frame.text().lines().filter_map(row => {
+    marked = row.replace("▾", "•").replace("▸", "•")
+    marked.cut_text("• ").1.map(rest => "{rest.trim_suffix("┃").trim_end()}")
+  })
+}
+
+test "however long a name is, its rank is shown whole, and no number is cut short" (seed: u64) {
+  var rng = random.new(seed)
+  for list in drawn_lists(seed) {
+    names = list.prints.map(_ => ["x", "é", "映"][rng.below(3)].repeat(rng.between(1, 40)))
+    study = Study.new(Inspection.new(names, list.scenes, list.flaws))
+    var branches = Branches.new()
+    if rng.chance(0.5) { branches.open_all(study.family) }
+
+    // The narrowest is what the tree gets on 80 columns.
+    height = rng.between(1, 20)
+    wide = narrowed_rows(study, branches, (300, height))
+    for at, row in narrowed_rows(study, branches, (rng.between(34, 60), height)) {
+      if wide[at].cut('#').1 is some(rank) { expect row.ends_with(" #{rank}") }
+      expect row.ends_with(" missing") == wide[at].ends_with(" missing")
+      expect row.has('(') == row.has(')')
     }
   }
 }
