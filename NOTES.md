@@ -34,3 +34,4 @@
 - A range counts from the first generation of the print that it may belong under, even if that one has a range too.
 - Prints that are equally near the original share a rank.
 - Narrowing to a scene filters the evidence and the contradictions. The tree still comes from the whole film.
+- If a row of the tree doesn't fit, a closed branch's count is left out, and then the name is cut short, so that the rank stays whole.

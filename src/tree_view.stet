@@ -20,12 +20,18 @@ pub fn show(study: Study, edit branches: Branches, scene: SceneId?) {
   before = rows.find(branches.selected) else panic("the selected node is on show")
   ui.with_size((columns, _) => {
     row = ui.list("tree", rows.size, before, at => {
-      var runs = row_runs(family, branches, rows[at], columns)
-      if ranking is some(candidates) and family.nodes[rows[at]].print is some(print) {
-        runs.push(rank_mark(candidates, print))
+      node = rows[at]
+      var marks = List<Run>()
+      if ranking is some(candidates) and family.nodes[node].print is some(print) {
+        marks.push(rank_mark(candidates, print))
       }
 
-      ui.styled_text(runs, wraps: false)
+      lines = joining_lines(family, node, columns / 2 / level_width)
+
+      // A row is narrower than the list, which keeps room for its scroll bar.
+      ui.with_size(height: :fixed(1), (width, _) => {
+        ui.styled_text(row_runs(family, branches, node, lines, marks, width), wraps: false)
+      })
     })
 
     if row != before { branches.select(family, rows[row]) }
@@ -37,7 +43,16 @@ pub fn show(study: Study, edit branches: Branches, scene: SceneId?) {
   if ui.is_pressed(:char('a'), help: "all") { branches.toggle_all(family) }
 }
 
-fn row_runs(family: Family, branches: Branches, node: NodeId, columns: Size) -> List<Run> {
+// If the row doesn't fit, a closed branch's count is left out, and then the name is cut short. The
+// marks after them never are, since "#12 part" mustn't read as "#1".
+fn row_runs(
+  family: Family,
+  branches: Branches,
+  node: NodeId,
+  lines: Str,
+  marks: [Run],
+  width: Size,
+) -> List<Run> {
   is_closed = branches.is_closed(family, node)
   marker = if is_closed { "▸" } else if family.nodes[node].descendants > 0 { "▾" } else { "•" }
   style = if family.nodes[node].print is none {
@@ -46,16 +61,19 @@ fn row_runs(family: Family, branches: Branches, node: NodeId, columns: Size) -> 
     Style { bold: true }
   }
 
+  room = max(width - tui.display_width(lines) - tui.row_width(marks), 0)
+  name = "{marker} {family.name(node)}"
   var runs: List<Run> = [
-    Run { text: joining_lines(family, node, columns / 2 / level_width), style: faint },
-    Run { text: "{marker} {family.name(node)}", style },
+    Run { text: lines, style: faint },
+    Run { text: tui.truncate(name, room), style },
   ]
   if is_closed {
     inside = family.prints_among(node + 1, family.end(node)).size
-    runs.push(Run { text: " ({inside.with_noun("print", "prints")})", style: faint })
+    count = " ({inside.with_noun("print", "prints")})"
+    if tui.display_width(name + count) <= room { runs.push(Run { text: count, style: faint }) }
   }
 
-  runs
+  runs + marks
 }
 
 fn rank_mark(candidates: [Candidate], print: PrintId) -> Run {

@@ -156,7 +156,7 @@ test "a long name doesn't hide a print's rank, or that it has only part of the s
   var app = App {}, session = ui.Session.new((80, 24))
   session.send_keys("s\r")
   expect left_rows(render(Study.new(list), edit app, edit session).text())[1..]
-    == ["├─ • Deutsche Kinemathek … #1 part", "└─ • BFI National Archive… missing"]
+    == ["├─ • Deutsche Kinemathek… #1 part", "└─ • BFI National Archiv… missing"]
 }
 
 test "the contradictions are narrowed too, until Esc" {
