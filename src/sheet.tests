@@ -21,6 +21,11 @@ test "a spreadsheet's semicolons, byte-order mark and empty rows are accepted" {
   expect read.flaws == [Flaw { name: "Hair, long", scene: 0, findings: [:copied] }]
 }
 
+test "commas in the names don't make them the separator" {
+  read = parse("flaw;scene;Oslo, NFI, nitrate;Rome, CSC, 16mm\nHair;Reel 1, the quay;p;c\n")
+  expect read.prints == ["Oslo, NFI, nitrate", "Rome, CSC, 16mm"]
+}
+
 test "a name can't send commands to the terminal" {
   expect parse("flaw,scene,\x1b[2J\nHair,Quay,a\n").prints == ["\u{fffd}[2J"]
 }
