@@ -1,3 +1,5 @@
+import random
+
 fn complaint(text: Str) -> Text {
   _ = parse(text) catch e { return e.message() }
   "none"
@@ -53,4 +55,26 @@ test "a mistake in a row is given with its line" {
 test "any text is read or refused" (text: Text) {
   _ = complaint(text)
   _ = complaint("flaw,scene,Oslo\n{text}")
+}
+
+test "a list is read as it was written, whatever its separator and whatever is in its names" (
+  seed: u64,
+) {
+  var rng = random.new(seed)
+  separator: csv.Separator = each(',', ';', '\t', '|')
+  mark = each(",", ";", "|", "\"")
+  prints = List.filled_by(rng.between(1, 3), at => "P{at}{"{mark} x".repeat(rng.below(4))}")
+  var text = "", flaws = List<Flaw>()
+  csv.add_exact_row(edit text, ["flaw", "scene"] + prints, separator)
+
+  scene = "Quay{"{mark} x".repeat(rng.below(3))}"
+  for _ in 0..rng.between(1, 3) {
+    name = "Hair{"{mark} x".repeat(rng.below(3))}"
+    findings = prints.map(_ => Finding.all[rng.below(Finding.all.size)])
+    csv.add_exact_row(edit text, [name, scene] + findings.map(each => "{each.name}"), separator)
+    flaws.push(Flaw { name, scene: 0, findings })
+  }
+
+  read = parse(text)
+  expect read.prints == prints and read.scenes == [scene] and read.flaws == flaws
 }
