@@ -7,6 +7,8 @@ import ./inspection { Finding, Flaw, Inspection }
 // The flaw's name and its scene come before the prints.
 const leading_columns = 2
 
+const separators: List<csv.Separator> = [',', ';', '\t', '|']
+
 pub type Mistake =
   | not_csv(csv.ParseError)
   | bad_header
@@ -57,15 +59,32 @@ pub fn parse(text: Str) -> Inspection {
   Inspection.new(prints, scenes, flaws)
 }
 
-// Leaves out rows with nothing in them, which a spreadsheet writes as a line of separators.
 fn read_rows(text: Str) -> List<Row> {
-  var reader = csv.reader(text, csv.guess_separator(text)), rows = List<Row>()
-  while reader.next() {
-    cells = reader.row.map(cell => tidy(cell))
-    if cells.any(cell => not cell.is_empty()) { rows.push(Row { line: reader.line, cells }) }
+  var reader = csv.reader(text, separator_of(text)), rows = List<Row>()
+  while next_row(edit reader) is some(row) { rows.push(row) }
+  rows
+}
+
+// The header settles it, since names may be full of the other separators. If there's no header,
+// the guess only decides which mistake is reported.
+fn separator_of(text: Str) -> csv.Separator {
+  for separator in separators {
+    var reader = csv.reader(text, separator)
+    first = next_row(edit reader) catch _ { continue }
+    if first is some(row) and is_header(row.cells) { return separator }
   }
 
-  rows
+  csv.guess_separator(text)
+}
+
+// Passes over rows with nothing in them, which a spreadsheet writes as a line of separators.
+fn next_row(edit reader: csv.Reader) -> Row? {
+  while reader.next() {
+    cells = reader.row.map(cell => tidy(cell))
+    if cells.any(cell => not cell.is_empty()) { return Row { line: reader.line, cells } }
+  }
+
+  none
 }
 
 // Makes a cell one line that's safe to show on a terminal.
@@ -73,12 +92,14 @@ fn tidy(cell: Str) -> Text {
   printf.replace_control_chars(unicode.words(cell).list().join(" "))
 }
 
+fn is_header(cells: [Text]) -> Bool {
+  cells.size > leading_columns
+    and cells[0].equals_no_case_ascii("flaw")
+    and cells[1].equals_no_case_ascii("scene")
+}
+
 fn print_names(header: [Text]) -> List<Text> {
-  if header.size <= leading_columns
-      or not header[0].equals_no_case_ascii("flaw")
-      or not header[1].equals_no_case_ascii("scene") {
-    fail Mistake.bad_header
-  }
+  if not is_header(header) { fail Mistake.bad_header }
 
   var seen = Set<Text>()
   for column in leading_columns..header.size {
