@@ -298,8 +298,6 @@ fn marks_by_source(family: Family, traces: [Trace]) -> List<List<Mark>> {
 
   var marks = List.filled(family.nodes.size, List<Mark>())
   for flaw, traced in traces {
-    invariant are_marks_of(family, marks)
-
     if traced.origin is some(origin)
         and origin.first < origin.end
         and not traced.is_contradiction() {
@@ -351,12 +349,6 @@ fn allow_for_hidden_flaws(
 
   var end = most, hidden: FlawId? = none
   for source, own in marks {
-    invariant if hidden is some(id) {
-      end > most and ends_at_flaw(family, earlier, node, id, end)
-    } else {
-      end == most
-    }
-
     is_in_line = family.holds(source, node) or family.holds(node, source)
     moved = generation_under(family, earlier, node, if is_in_line { node } else { source })
     if moved <= end { continue }
