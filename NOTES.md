@@ -2,7 +2,7 @@
 
 ## Open questions about the spec
 - Should the program point to the one finding that's behind many contradictions? By rule 2, a single false "copied" on a print bars its real copies from being below it, so each flaw that they have from it is listed too. In test/large.py, 250 such mistakes give 1,230 contradictions. Today they're all listed alike, and a barred print's explanation names the flaw that bars it, though that flaw may not be listed itself.
-- Should a range be a sure bound? Today it weighs one missing spot at a time in the tree that was found, so it can end too early. With the flaws `ccpc aamc aapa pmam` on four prints, the last is "1 to 2", yet it's 3 if its one missing spot is copied. A sure bound would be wider, and on lists with scenes missing from most prints, nearly every print has a range already.
+- Should a range be a sure bound? Today it weighs one missing spot at a time in the tree that was found, so it can end too early. With the four flaws `map`, `cpm`, `ccc` and `cma` on three prints, the first is "2 to 3", yet it's 4 if its one missing spot is copied. A sure bound would be wider, and on lists with scenes missing from most prints, nearly every print has a range already.
 
 ## Rules that must always hold
 1. Missing footage never counts as evidence that a flaw is absent.
