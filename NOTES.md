@@ -1,8 +1,7 @@
 # Notes
 
 ## Open questions about the spec
-- Should the program point to the one finding that's behind many contradictions? By rule 2, a single false "copied" on a print bars its real copies from being below it, so each flaw that they have from it is listed too. In test/large.py, 250 such mistakes give 1,230 contradictions. Today they're all listed alike, and a barred print's explanation names the flaw that bars it, though that flaw may not be listed itself.
-- Should a range be a sure bound? Today it weighs one missing spot at a time in the tree that was found, so it can end too early. With the four flaws `map`, `cpm`, `ccc` and `cma` on three prints, the first is "2 to 3", yet it's 4 if its one missing spot is copied. A sure bound would be wider, and on lists with scenes missing from most prints, nearly every print has a range already.
+None.
 
 ## Rules that must always hold
 1. Missing footage never counts as evidence that a flaw is absent.
@@ -14,6 +13,11 @@
 7. Missing footage is never taken as clean in a generation or a rank. If reading one missing finding as copied would put a print below the one on which that flaw is physical, with no new contradiction, its range ends after that one's first generation, and a warning names that one. In a list with no contradictions, a print's generation is never exact if it's missing the spot of a flaw that one print shows and another lacks, and reading that as copied would make it later with no contradiction.
 8. A print is never said to maybe belong under one whose copied flaws it demonstrably lacks.
 9. With no missing footage, every generation is exact and has no such warning.
+10. Taking a suggestion leaves exactly the number of contradictions that it promised.
+11. A suggestion changes one finding, never to or from missing, and leaves fewer contradictions than there are now, in the whole film. With up to 20 prints and 250 flaws, every one is listed.
+12. After any corrections and undos, the tree, evidence, ranks and contradictions are those that saving and opening the file again would give.
+13. Saving changes only the corrected cells. Every other byte stays.
+14. Only `w` writes to the file, and only if something is unsaved and the file is as it was last read or saved. A failed save keeps the corrections, and never leaves half a file.
 
 ## Other rules
 - A copy may lack a *physical* flaw of the print above it, since a reel can be scratched after a copy was made from it.
@@ -36,3 +40,8 @@
 - Prints that are equally near the original share a rank.
 - Narrowing to a scene filters the evidence and the contradictions. The tree still comes from the whole film.
 - If a row of the tree doesn't fit, a closed branch's count is left out, and then the name is cut short, so that the rank stays whole.
+- A finding is unsaved if it differs from the file as it was last read or saved, however many corrections led to it.
+- A corrected cell keeps its quotes and spaces. Only its first letter can be a capital, so "COPIED" becomes "Absent". One that's set back to the finding that it was opened with gets its old spelling back.
+- The file has changed if its bytes have, or if it's gone.
+- The key that cancels the warning about quitting does nothing else, even if it's `w`.
+- After a correction, the prints that were on show in the tree still are. If a lost source was selected, the selection goes to the lowest one that's above all of its prints, or else to the top.
