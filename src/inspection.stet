@@ -14,6 +14,9 @@ pub type Finding =
 
 pub data Flaw { name: Text, scene: SceneId, findings: List<Finding> }
 
+// Gives one print a new finding for one flaw.
+pub data Change { flaw: FlawId, print: PrintId, to: Finding }
+
 // Whether a print with this finding can't have inherited the flaw. Where the damage is physical it
 // began on that reel, so it wasn't inherited.
 pub table Finding.rules_out_inheriting(self) -> Bool {
@@ -77,6 +80,17 @@ pub fn Inspection.new(
   })
 
   Inspection { prints, scenes, flaws, descents }
+}
+
+// The finding that the change would replace.
+pub fn Inspection.finding_under(self, change: Change) -> Finding {
+  @flaws[change.flaw].findings[change.print]
+}
+
+pub fn Inspection.after(self, change: Change) -> Inspection {
+  var flaws = @flaws
+  flaws[change.flaw].findings[change.print] = change.to
+  Inspection.new(@prints, @scenes, flaws)
 }
 
 // Whether `lower` could have been made from `upper`, directly or through other prints.

@@ -1,4 +1,5 @@
-// Reads an inspection list from a CSV table with a row for each flaw and a column for each print.
+// Reads an inspection list from a CSV table with a row for each flaw and a column for each print,
+// and writes corrections back into it.
 import csv
 import printf
 import unicode
@@ -57,6 +58,37 @@ pub fn parse(text: Str) -> Inspection {
   }
 
   Inspection.new(prints, scenes, flaws)
+}
+
+// Returns the text with the findings of `inspection`, which has to be its own list or a correction
+// of that. Only the cells whose findings differ are touched.
+pub fn with_findings(text: Str, inspection: Inspection) -> Text {
+  rewrite(text, inspection) catch e { panic("the text was read once, but now: {e}") }
+}
+
+fn rewrite(text: Str, inspection: Inspection) -> Text {
+  separator = separator_of(text)
+  var reader = csv.reader(text, separator), changes = List<csv.Change>()
+  _header = next_row(edit reader)
+  for flaw in inspection.flaws {
+    row = next_row(edit reader) else panic("each flaw has a row")
+    for print, finding in flaw.findings {
+      column = leading_columns + print
+      word = row.cells[column]
+      if finding_named(word.lower_ascii()) == some(finding) { continue }
+
+      // The cell as it was written may have spaces around the word.
+      cell = reader.row[column].replace(word, spelled_like(word, finding))
+      changes.push(:set(reader.row_number, column, cell))
+    }
+  }
+
+  csv.with_changes(text, csv.Writer.for_programs(separator), changes)
+}
+
+fn spelled_like(model: Str, finding: Finding) -> Text {
+  (initial, rest) = (finding.name[..1], if model.size == 1 { "" } else { finding.name[1..] })
+  if model[0] is 'A'..='Z' { "{initial.upper_ascii()}{rest}" } else { "{initial}{rest}" }
 }
 
 fn read_rows(text: Str) -> List<Row> {

@@ -1,4 +1,5 @@
 import random
+import ./inspection { Change }
 
 fn complaint(text: Str) -> Text {
   _ = parse(text) catch e { return e.message() }
@@ -77,4 +78,72 @@ test "a list is read as it was written, whatever its separator and whatever is i
 
   read = parse(text)
   expect read.prints == prints and read.scenes == [scene] and read.flaws == flaws
+}
+
+fn corrected(text: Str, flaw: Size, print: Size, to: Finding) -> Text {
+  with_findings(text, parse(text).after(Change { flaw, print, to }))
+}
+
+test "a corrected cell stays a letter or a word, and keeps its capital, spaces and quotes" {
+  (before, after) = each(
+    ("c", "a"),
+    ("C", "A"),
+    ("copied", "absent"),
+    ("Copied", "Absent"),
+    ("COPIED", "Absent"),
+    ("  p ", "  a "),
+    (`" Missing"`, `" Absent"`),
+  )
+  expect corrected("flaw,scene,Oslo,Rome\nHair,Quay,{before},{before}\n", 0, 1, :absent)
+    == "flaw,scene,Oslo,Rome\nHair,Quay,{before},{after}\n"
+}
+
+test "a byte order mark, line endings, empty rows and a last line with no ending all stay" {
+  start = "\u{feff}flaw;scene;Oslo;Rome\r\n\"Hair; long\";Quay;Physical;Copied\r\n;;;\r\n"
+    + "Hair;Quay; p ;c\r\nHair;Quay;Copied;"
+  expect corrected("{start}Absent", 2, 1, :copied) == "{start}Copied"
+}
+
+fn one_of(edit rng: random.Rng, choices: [Text]) -> Text { choices[rng.below(choices.size)] }
+
+// Writes one cell twice, in the same random way, with a finding for each.
+fn cell_pair(edit rng: random.Rng, separator: Str, findings: [Finding]) -> List<Text> {
+  quote = one_of(edit rng, ["", "\""])
+  var spaces: List<Text> = ["", "", " ", "\u{a0}"]
+  if separator != "\t" { spaces.push("\t") }
+  if quote != "" { spaces.extend(["\n", "\r\n", "\r", "\t"]) }
+  (before, after) = (one_of(edit rng, spaces), one_of(edit rng, spaces))
+
+  spellings: List<Text> = [
+    "p c a m",
+    "P C A M",
+    "physical copied absent missing",
+    "Physical Copied Absent Missing",
+  ]
+  words = one_of(edit rng, spellings).words().list().map(word => "{word}")
+  findings.map(finding => "{quote}{before}{words[Int(finding)]}{after}{quote}")
+}
+
+test "a corrected list is the same text as if it had been written that way" (seed: u64) {
+  var rng = random.new(seed)
+  separator = one_of(edit rng, [",", ";", "\t", "|"])
+  breaks: List<Text> = ["\n", "\r\n", "\n\n", "\r\n{separator}\r\n\r\n", "\n \n", "\n\"\"\n"]
+  names: List<Text> = ["Hair", "c", "=1", " Écaille ", "\"a\n\"\"b\"\"{separator}\r\nc\""]
+  start = one_of(edit rng, ["", "\u{feff}"]) + one_of(edit rng, breaks + [""])
+  var before = start + "flaw,scene,Oslo,Rome".replace(",", separator)
+  var after = copy before
+  for _ in 0..rng.between(1, 5) {
+    row = "{one_of(edit rng, breaks)}{one_of(edit rng, names)}{separator}{one_of(edit rng, names)}"
+    before.add(row)
+    after.add(row)
+    for _ in 0..2 {
+      findings = List.filled_by(2, _ => Finding.all[rng.below(4)])
+      cells = cell_pair(edit rng, separator, findings)
+      before.add(separator + cells[0])
+      after.add(separator + cells[1])
+    }
+  }
+
+  end = one_of(edit rng, breaks + [""])
+  expect with_findings(before + end, parse(after + end)) == after + end
 }
