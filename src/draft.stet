@@ -1,0 +1,59 @@
+// The list as the restorer has corrected it so far, and how it differs from the file.
+import ./inspection { Change, Finding, FlawId, Inspection }
+import ./study { Study }
+
+// The screen copies its state for every key, so whatever is large is Frozen.
+pub type Draft {
+  pub readonly study: Frozen<Study>,
+  // How many findings differ from the file.
+  pub readonly unsaved: Size,
+  // The list that the file holds.
+  saved: Frozen<Study>,
+  // The change that would take back each correction, with the latest last.
+  reversals: List<Change>,
+}
+
+pub fn Draft.new(take inspection: Inspection) -> Draft {
+  study = Frozen.of(Study.new(inspection))
+  Draft { study, unsaved: 0, saved: study, reversals: [] }
+}
+
+pub fn Draft.inspection(self) -> read Inspection { @study.family.inspection }
+
+// What the file says of this flaw on each print.
+pub fn Draft.saved_findings(self, flaw: FlawId) -> [Finding] {
+  @saved.family.inspection.flaws[flaw].findings
+}
+
+// Setting a finding to what it already is isn't a correction.
+pub fn Draft.correct(edit self, change: Change) {
+  before = @inspection().finding_under(change)
+  if before == change.to { return }
+
+  @reversals.push(Change { ..change, to: before })
+  @apply(change)
+}
+
+// Takes back the latest correction, and returns the change that did so.
+pub fn Draft.undo(edit self) -> Change? {
+  reversal = try @reversals.pop()
+  @apply(reversal)
+  reversal
+}
+
+fn Draft.apply(edit self, change: Change) {
+  study = Study.new(@inspection().after(change))
+  @unsaved = differences(study.family.inspection, @saved.family.inspection)
+  @study = Frozen.of(study)
+}
+
+fn differences(one: Inspection, other: Inspection) -> Size {
+  var count: Size = 0
+  for id, flaw in one.flaws {
+    for print, finding in flaw.findings {
+      if finding != other.flaws[id].findings[print] { count += 1 }
+    }
+  }
+
+  count
+}
