@@ -43,6 +43,17 @@ pub fn Branches.select(edit self, family: Family, node: NodeId) {
   @selected = node
 }
 
+// Moves to the tree that a correction gave. What was open, on show or selected stays so.
+pub fn Branches.carry_over(edit self, before: Family, after: Family) {
+  var open = Set.of(@open.keys().map(node => after.counterpart(before, node)))
+  for node in @rows(before) {
+    if before.nodes[node].print is some(print) { open.extend(after.ancestors[after.places[print]]) }
+  }
+
+  @open = open
+  @select(after, after.counterpart(before, @selected))
+}
+
 pub fn Branches.toggle(edit self) {
   if not @open.add(@selected) { _ = @open.swap_remove(@selected) }
 }

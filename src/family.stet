@@ -133,6 +133,17 @@ pub fn Family.prints_among(self, first: NodeId, end: NodeId) -> List<PrintId> {
   @nodes[first..end].filter_map(node => node.print)
 }
 
+// Finds a node of another tree of the same prints. A lost source is only known by its prints, so it
+// becomes the lowest one that's above them all, or else the top.
+pub fn Family.counterpart(self, other: Family, node: NodeId) -> NodeId {
+  if other.nodes[node].print is some(print) { return @places[print] }
+
+  places = other.prints_in(node).map(print => @places[print]).sorted()
+  @ancestors[places[0]].last_where(above => {
+    @nodes[above].print is none and @holds(above, places[places.size - 1])
+  }) else 0
+}
+
 // Returns none for a lost source, which nobody has seen.
 pub fn Family.finding_at(self, node: NodeId, flaw: Flaw) -> Finding? {
   flaw.findings[try @nodes[node].print]
