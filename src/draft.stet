@@ -34,6 +34,8 @@ pub fn Draft.correct(edit self, change: Change) {
   @apply(change)
 }
 
+pub fn Draft.can_undo(self) -> Bool { not @reversals.is_empty() }
+
 // Takes back the latest correction, and returns the change that did so.
 pub fn Draft.undo(edit self) -> Change? {
   reversal = try @reversals.pop()

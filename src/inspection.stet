@@ -107,6 +107,11 @@ pub fn Inspection.print_ids(self) -> List<PrintId> {
   List.filled_by(@prints.size, print => print)
 }
 
+// With no scene, the whole film is meant.
+pub fn Inspection.flaws_in(self, scene: SceneId?) -> List<FlawId> {
+  List.filled_by(@flaws.size, id => FlawId(id)).filter(id => @flaws[id].is_in(scene))
+}
+
 pub spec fn ids_in_scene(flaws: [Flaw], scene: Int, end: Int) -> [Int] {
   range_list(0, end).filter(id => flaws.get(id) is some(flaw) and flaw.scene == scene)
 }

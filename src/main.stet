@@ -7,8 +7,8 @@ import screen_io { ScreenIo }
 import system
 import terminal
 import extra/term_ui as ui
+import ./draft { Draft }
 import ./sheet
-import ./study { Study }
 import ./view { App }
 
 // Browses the surviving prints of a film by their shared flaws.
@@ -24,11 +24,10 @@ Options is cli.Cli { list as "FILE" }
 const time_to_stop = 5s
 
 // Takes over the terminal, runs the view until it ends, and then puts the terminal back.
-fn run_on_screen(study: Study) -> ui.Ending {
-  var app = App {}
+fn run_on_screen(take app: App) -> ui.Ending {
   (ending, received) = terminal.full_screen(time_to_stop, screen => with ScreenIo = screen.io() {
-    ui.run(edit app, (edit draft, edit provider) => with ui.View = edit provider {
-      view.show(study, edit draft)
+    ui.run(edit app, (edit state, edit provider) => with ui.View = edit provider {
+      view.show(edit state)
     })
   })
 
@@ -44,7 +43,7 @@ fn main() -> u8 {
     return io.report(1, "stemma: {options.list}: {system.unquoted_line(e.message())}")
   }
 
-  ending = run_on_screen(Study.new(inspection)) catch e {
+  ending = run_on_screen(App { draft: Draft.new(inspection) }) catch e {
     return io.report(1, "stemma: can't use the terminal: {e}")
   }
 

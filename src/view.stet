@@ -3,8 +3,10 @@ import extra/term_ui as ui
 import extra/tui { Style }
 import ./branches { Branches }
 import ./contradictions
+import ./draft { Draft }
 import ./evidence
-import ./inspection { PrintId, SceneId }
+import ./findings_view
+import ./inspection { Change, Finding, FlawId, PrintId, SceneId }
 import ./prose { Line }
 import ./scenes
 import ./study { Study }
@@ -14,15 +16,29 @@ pub table Page   | key: Char | title: Str {
   tree           | 't'       | "Family tree"
   scenes         | 's'       | "Scenes"
   contradictions | 'c'       | "Contradictions"
+  findings       | 'f'       | "Findings"
+}
+
+table key_for(finding: Finding) -> Char {
+  :physical => '1'
+  :copied   => '2'
+  :absent   => '3'
+  :missing  => '4'
 }
 
 pub data App {
+  draft: Draft,
   page: Page = :tree,
   branches: Branches = Branches.new(),
-  // The scene that the tree and the contradictions are narrowed to.
+  // The scene that the tree, the contradictions and the findings are narrowed to.
   scene: SceneId? = none,
   scene_row: Size = 0,
   contradiction_row: Size = 0,
+  // What's selected on the Findings page.
+  flaw: FlawId = 0,
+  print: PrintId = 0,
+  // What the last key did, if the page doesn't show that.
+  notice: Text? = none,
 }
 
 fn App.show_print(edit self, study: Study, print: PrintId) {
@@ -36,7 +52,32 @@ fn App.narrow(edit self, study: Study, scene: SceneId) {
   if scenes.nearest(study, scene).first() is some(best) { @show_print(study, best.print) }
 }
 
-pub fn show(study: Study, edit app: App) {
+fn App.correct(edit self, change: Change) {
+  before = @draft.study
+  @draft.correct(change)
+  @branches.carry_over(before.family, @draft.study.family)
+}
+
+fn App.undo(edit self) {
+  before = @draft.study
+  reversal = @draft.undo() else {
+    @notice = "There's nothing to undo."
+    return
+  }
+
+  @branches.carry_over(before.family, @draft.study.family)
+  inspection = before.family.inspection
+  spot = "{inspection.flaw_label(reversal.flaw)} in {inspection.prints[reversal.print]}"
+  @notice = "Took back {spot}, {reversal.to.name} to {inspection.finding_under(reversal).name}."
+}
+
+pub fn show(edit app: App) {
+  ui.intercept_keys(_ => {
+    app.notice = none
+    false
+  })
+
+  study = app.draft.study
   page_bar(study, edit app)
   if app.scene is some(scene) and app.page is not :scenes {
     ui.label(" Narrowed to {study.family.inspection.scenes[scene]}", style: Style { color: :green })
@@ -46,11 +87,37 @@ pub fn show(study: Study, edit app: App) {
     :tree => tree_page(study, edit app)
     :scenes => scenes_page(study, edit app)
     :contradictions => contradictions_page(study, edit app)
+    :findings => findings_page(edit app)
   }
 
+  if ui.is_pressed(:char('u')) { app.undo() }
   if app.scene is not none and ui.is_pressed(:escape, help: "whole film") { app.scene = none }
   if ui.is_pressed(:char('q'), help: "quit") { ui.quit() }
+  if app.notice is some(notice) { ui.text(notice, style: Style { bold: true }) }
+  if app.page is :findings or app.draft.can_undo() or app.draft.unsaved > 0 { editing_line(app) }
   help_line()
+}
+
+// The help line has no room for these keys on 80 columns.
+fn editing_line(app: App) {
+  ui.row(gap: 2, () => {
+    if app.page is :findings {
+      for finding in Finding.all { key_hint(key_for(finding), finding.name) }
+    }
+
+    key_hint('u', "undo")
+    if app.draft.unsaved > 0 {
+      count = app.draft.unsaved.with_noun("unsaved finding", "unsaved findings")
+      ui.label(count, style: findings_view.unsaved_style, align: :right, width: :fill)
+    }
+  })
+}
+
+fn key_hint(key: Char, action: Str) {
+  ui.row(gap: 1, () => {
+    ui.label("{key}", style: Style { bold: true })
+    ui.label(action, style: Style { dim: true })
+  })
 }
 
 // The lists handle the arrows and Tab themselves, so `key_help` doesn't know of those.
@@ -77,7 +144,7 @@ fn page_bar(study: Study, edit app: App) {
   )
 }
 
-// Every page has a list on the left, and on the right some text about the list's selected row.
+// Every page has a list on the left, and on the right more about the list's selected row.
 fn list_panel(title: Str, children: fn()) { ui.panel(title, width: :percent(46), children) }
 
 fn text_panel(title: Str, subject: Str, lines: [Line]) {
@@ -133,4 +200,23 @@ fn contradictions_page(study: Study, edit app: App) {
       app.show_print(study, study.traces[flaw].misfits()[0])
     }
   })
+}
+
+fn findings_page(edit app: App) {
+  flaws = app.draft.inspection().flaws_in(app.scene)
+  ui.row(height: :fill, () => {
+    list_panel("Flaws", () => {
+      app.flaw = findings_view.flaw_list(app.draft, flaws, app.flaw)
+    })
+
+    ui.panel("On each print", width: :fill, () => {
+      app.print = findings_view.print_list(app.draft, app.flaw, app.print)
+    })
+  })
+
+  for to in Finding.all {
+    if ui.is_pressed(:char(key_for(to))) {
+      app.correct(Change { flaw: app.flaw, print: app.print, to })
+    }
+  }
 }

@@ -1,6 +1,7 @@
 // A Session runs the view with no terminal.
 import extra/tui { Frame }
 import ./fixtures { jumbled_list, list_of, misread_history, sample }
+import ./inspection { Inspection }
 import ./sheet
 
 const up = "\x1b[A"
@@ -9,19 +10,21 @@ const right = "\x1b[C"
 const left = "\x1b[D"
 const escape = "\x1b"
 
-fn render(study: Study, edit app: App, edit session: ui.Session) -> Frame {
-  session.render((edit provider) => with ui.View = edit provider { show(study, edit app) })
+fn app_for(list: Inspection) -> App { App { draft: Draft.new(list) } }
+
+fn render(edit app: App, edit session: ui.Session) -> Frame {
+  session.render((edit provider) => with ui.View = edit provider { show(edit app) })
 }
 
-fn frame_after(study: Study, keys: Str) -> Frame {
-  var app = App {}, session = ui.Session.new((120, 50))
+fn frame_after(list: Inspection, keys: Str) -> Frame {
+  var app = app_for(list), session = ui.Session.new((120, 50))
   session.send_keys(keys, uses_alt: false)
-  render(study, edit app, edit session)
+  render(edit app, edit session)
 }
 
-fn screen_after(keys: Str) -> Text { frame_after(Study.new(sample()), keys).text() }
+fn screen_after(keys: Str) -> Text { frame_after(sample(), keys).text() }
 
-fn selected_after(keys: Str) -> Text { ui.highlighted_text(frame_after(Study.new(sample()), keys)) }
+fn selected_after(keys: Str) -> Text { ui.highlighted_text(frame_after(sample(), keys)) }
 
 // What's written in the left panel.
 fn left_rows(screen: Str) -> List<Text> {
@@ -63,20 +66,19 @@ test "the evidence follows the selection" {
 }
 
 test "a print whose telltale footage is missing is shown with a warning, and ranked second" {
-  study = Study.new(list_of("pa / pm"))
-  evidence = frame_after(study, "{down}{down}").text()
+  list = list_of("pa / pm")
+  evidence = frame_after(list, "{down}{down}").text()
   expect evidence.contains("B, generation 1 to 2") and evidence.contains("It may belong under A.")
-  ranking = frame_after(study, "s").text()
+  ranking = frame_after(list, "s").text()
   expect ranking.contains("1. A") and ranking.contains("2. B")
 }
 
 test "Tab moves to the evidence, which then scrolls" {
-  var app = App {}, session = ui.Session.new((120, 8))
-  study = Study.new(sample())
+  var app = app_for(sample()), session = ui.Session.new((120, 8))
   session.send_keys(down)
-  expect not render(study, edit app, edit session).text().contains("Missing footage")
+  expect not render(edit app, edit session).text().contains("Missing footage")
   session.send_keys("\t\x1b[F")
-  expect render(study, edit app, edit session).text().contains("Missing footage")
+  expect render(edit app, edit session).text().contains("Missing footage")
 }
 
 test "c lists the contradictions with their prints, and t goes back" {
@@ -96,7 +98,7 @@ test "every contradiction is on the screen, above its prints" (seed: u64) {
     expected.push(list.names(contradictions.prints_involved(study, id)))
   }
 
-  screen = frame_after(study, "c").text()
+  screen = frame_after(list, "c").text()
   expect screen.contains("Contradictions ({expected.size / 2})")
   if expected.is_empty() { expected.push("No flaw contradicts the tree.") }
   expect left_rows(screen) == expected
@@ -107,7 +109,7 @@ test "Enter on a contradiction opens the tree at a print that doesn't fit" {
 }
 
 test "it says so if nothing contradicts the tree" {
-  expect frame_after(Study.new(list_of("pc")), "c\r").text().contains("No flaw contradicts")
+  expect frame_after(list_of("pc"), "c\r").text().contains("No flaw contradicts")
 }
 
 test "s lists the scenes, and ranks the prints for the selected one" {
@@ -130,7 +132,7 @@ test "a narrowed tree marks each print's rank, and selects the nearest" (seed: u
   study = Study.new(list)
   scene = Int(seed % 3)
   candidates = scenes.nearest(study, scene)
-  frame = frame_after(study, "s{down.repeat(scene)}\r")
+  frame = frame_after(list, "s{down.repeat(scene)}\r")
   rows = left_rows(frame.text())
   for print, name in list.prints {
     mark = match candidates.first_where(candidate => candidate.print == print) {
@@ -153,9 +155,9 @@ test "a long name doesn't hide a print's rank, or that it has only part of the s
     Hair,Quay,a,m
     Dust,Quay,m,m
     """)
-  var app = App {}, session = ui.Session.new((80, 24))
+  var app = app_for(list), session = ui.Session.new((80, 24))
   session.send_keys("s\r")
-  expect left_rows(render(Study.new(list), edit app, edit session).text())[1..]
+  expect left_rows(render(edit app, edit session).text())[1..]
     == ["├─ • Deutsche Kinemathek… #1 part", "└─ • BFI National Archiv… missing"]
 }
 
@@ -169,15 +171,15 @@ test "the contradictions are narrowed too, until Esc" {
 }
 
 test "a scene that no print has can still be chosen" {
-  study = Study.new(list_of("mm / pc"))
-  expect frame_after(study, "s").text().contains("No surviving print has this scene.")
-  expect frame_after(study, "s\r").text().contains("B missing")
+  list = list_of("mm / pc")
+  expect frame_after(list, "s").text().contains("No surviving print has this scene.")
+  expect frame_after(list, "s\r").text().contains("B missing")
 }
 
 test "the help line fits 80 columns" {
-  var app = App {}, session = ui.Session.new((80, 24))
+  var app = app_for(sample()), session = ui.Session.new((80, 24))
   session.send_keys("s\r")
-  expect render(Study.new(sample()), edit app, edit session)
+  expect render(edit app, edit session)
     .text()
     .contains("↑↓ move  tab other side  enter open/close  a all  escape whole film  q quit")
 }
@@ -190,9 +192,9 @@ test "a page opens with its list in focus, even if the last one's text had it" {
 
 test "a deep row still has room for its name" {
   chain = list_of("pcccccc apccccc aapcccc aaapccc aaaapcc aaaaapc")
-  var app = App {}, session = ui.Session.new((52, 12))
+  var app = app_for(chain), session = ui.Session.new((52, 12))
   session.send_keys("a")
-  expect render(Study.new(chain), edit app, edit session).text().contains("(6) • G")
+  expect render(edit app, edit session).text().contains("(6) • G")
 }
 
 test "no keys or clicks break the screen, at any size" (
@@ -200,13 +202,99 @@ test "no keys or clicks break the screen, at any size" (
   size: (u8, u8),
   choices: List<u8>,
 ) {
-  study = Study.new(misread_history(seed))
-  var app = App {}, session = ui.Session.new((Int(size.0), Int(size.1) / 4))
-  _ = render(study, edit app, edit session)
+  var app = app_for(misread_history(seed)), session = ui.Session.new((Int(size.0), Int(size.1) / 4))
+  _ = render(edit app, edit session)
   for choice in choices {
     events = session.active_events()
     session.send_event(events[choice % events.size])
-    _ = render(study, edit app, edit session)
-    expect app.branches.rows(study.family).has(app.branches.selected)
+    _ = render(edit app, edit session)
+    expect app.branches.rows(app.draft.study.family).has(app.branches.selected)
   }
+}
+
+// A restorer at a terminal of 80 columns by 24 rows.
+type Sitting { app: App, session: ui.Session }
+
+fn Sitting.new(list: Inspection) -> Sitting {
+  Sitting { app: app_for(list), session: ui.Session.new((80, 24)) }
+}
+
+fn Sitting.frame(edit self) -> Frame { render(edit @app, edit @session) }
+
+// Returns the screen after the keys, with each run of spaces and borders as one space.
+fn Sitting.press(edit self, keys: Str) -> Text {
+  @session.send_keys(keys, uses_alt: false)
+  @frame().text().replace("│", " ").replace("┃", " ").words().list().join(" ")
+}
+
+test "f shows each print's finding for the selected flaw, and the keys that change it" {
+  var sitting = Sitting.new(sample())
+  screen = sitting.press("f{down.repeat(3)}")
+  expect screen.contains("Paris absent") and screen.contains("Rochester physical")
+  expect screen.contains("1 physical 2 copied 3 absent 4 missing u undo")
+}
+
+test "1 to 4 set the selected print's finding, which is marked with what the file says" {
+  (key, shown) = each(
+    ("1", "London physical (file: copied)"),
+    ("2", "London copied"),
+    ("3", "London absent (file: copied)"),
+    ("4", "London missing (file: copied)"),
+  )
+  var sitting = Sitting.new(sample())
+  screen = sitting.press("f\t{down}{key}")
+  expect screen.contains(shown) and screen.contains("Paris copied")
+  expect screen.contains("* Hair in the gate") == (key != "2")
+}
+
+test "the other pages don't take those keys" {
+  var sitting = Sitting.new(sample())
+  expect not sitting.press("{each("t", "s", "c")}1").contains("unsaved")
+}
+
+test "every page says how many findings are unsaved" {
+  var sitting = Sitting.new(sample())
+  expect sitting.press("f4{down}4{each(Page.all).key}").contains("2 unsaved findings")
+}
+
+test "corrections in a narrowed film move its ranks, and keep its scene and selected print" {
+  var sitting = Sitting.new(sample())
+  narrowed = sitting.press("s\r")
+  expect narrowed.contains("Paris #1") and narrowed.contains("London #2")
+  expect sitting.press("f").count("(Opening") == 3 and not sitting.press("").contains("Tramline")
+
+  moved = sitting.press("4t")
+  expect moved.contains("Narrowed to Opening titles") and moved.contains("London #1")
+  expect ui.highlighted_text(sitting.frame()).contains("Paris #5 part")
+
+  gone = sitting.press("f{down}4{down}4t")
+  expect gone.contains("Paris missing") and gone.contains("3 unsaved findings")
+
+  restored = sitting.press("f3{up}3{up}2t")
+  expect restored.contains("Paris #1") and not restored.contains("unsaved")
+  _ = sitting.press("q")
+  expect sitting.session.has_quit()
+}
+
+test "narrowed to a later scene, a key corrects that scene's flaw" {
+  var sitting = Sitting.new(list_of("pc pa / ca cc"))
+  _ = sitting.press("s{down}\rf4")
+  expect sitting.app.draft.inspection().flaws == list_of("pc pa / ma cc").flaws
+}
+
+test "u takes back each correction in turn, and says which until the next key" {
+  var sitting = Sitting.new(list_of("pc ca"))
+  _ = sitting.press("f3{down}\t{down}2t")
+  expect sitting.press("u").contains("Took back f2 (s1) in B, absent to copied.")
+  expect sitting.press("u").contains("Took back f1 (s1) in A, physical to absent.")
+  expect sitting.press("u").contains("There's nothing to undo.")
+  expect not sitting.press(up).contains("undo")
+  expect sitting.app.draft.inspection().flaws == list_of("pc ca").flaws
+}
+
+test "a long name hides neither a finding nor what the file says" {
+  var sitting =
+    Sitting.new(sheet.parse("flaw,scene,BFI National Archive nitrate print\nHair,Quay,p"))
+  screen = sitting.press("f4")
+  expect screen.contains("missing (file: physical)") and screen.contains("nitrate print")
 }
