@@ -1,5 +1,6 @@
 // The list as the restorer has corrected it so far, and how it differs from the file.
 import ./inspection { Change, Finding, FlawId, Inspection }
+import ./list_file { ListFile }
 import ./study { Study }
 
 // The screen copies its state for every key, so whatever is large is Frozen.
@@ -7,15 +8,16 @@ pub type Draft {
   pub readonly study: Frozen<Study>,
   // How many findings differ from the file.
   pub readonly unsaved: Size,
+  pub readonly file: ListFile,
   // The list that the file holds.
   saved: Frozen<Study>,
   // The change that would take back each correction, with the latest last.
   reversals: List<Change>,
 }
 
-pub fn Draft.new(take inspection: Inspection) -> Draft {
+pub fn Draft.new(take file: ListFile, take inspection: Inspection) -> Draft {
   study = Frozen.of(Study.new(inspection))
-  Draft { study, unsaved: 0, saved: study, reversals: [] }
+  Draft { study, unsaved: 0, file, saved: study, reversals: [] }
 }
 
 pub fn Draft.inspection(self) -> read Inspection { @study.family.inspection }
@@ -41,6 +43,16 @@ pub fn Draft.undo(edit self) -> Change? {
   reversal = try @reversals.pop()
   @apply(reversal)
   reversal
+}
+
+// Returns how many findings it saved. The corrections can still be undone afterward.
+pub fn Draft.save(edit self) -> Size {
+  count = @unsaved
+  if count == 0 { return 0 }
+
+  @file.save(@study.family.inspection)
+  (@saved, @unsaved) = (@study, 0)
+  count
 }
 
 fn Draft.apply(edit self, change: Change) {

@@ -1,12 +1,17 @@
 // Inspection lists for the tests, and a short way to write a tree.
+import io
 import random
+import ./draft { Draft }
 import ./inspection { Finding, Flaw, Inspection }
+import ./list_file { ListFile }
 import ./sheet
 import ./trees { Node }
 
 const sample_file: [u8] = embed "../samples/harbour-light.csv"
 
-pub fn sample() -> Inspection { parsed(sample_file.utf8_lossy()) }
+pub fn sample_text() -> Text { sample_file.utf8_lossy() }
+
+pub fn sample() -> Inspection { parsed(sample_text()) }
 
 fn parsed(text: Str) -> Inspection {
   sheet.parse(text) catch e { panic("{e.message()}") }
@@ -27,6 +32,15 @@ pub fn list_of(words: Str) -> Inspection {
   }
 
   parsed(text)
+}
+
+// For a test that doesn't save. There's no such file.
+pub fn draft_of(list: Inspection) -> Draft { Draft.new(ListFile.new("none.csv", ""), list) }
+
+// Puts the text in list.csv, and opens that.
+pub fn opened(text: Str) -> Draft {
+  io.save("list.csv", text)
+  Draft.new(ListFile.new("list.csv", text), parsed(text))
 }
 
 // Writes a tree as in "?(A B(C))", where ? is a lost source.

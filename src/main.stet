@@ -1,6 +1,6 @@
 // stemma FILE
 //
-// Reads an inspection list, and shows it on the terminal until the user quits.
+// Reads an inspection list, and shows it on the terminal, to browse and correct.
 import cli
 import io
 import screen_io { ScreenIo }
@@ -8,6 +8,7 @@ import system
 import terminal
 import extra/term_ui as ui
 import ./draft { Draft }
+import ./list_file { ListFile }
 import ./sheet
 import ./view { App }
 
@@ -38,12 +39,14 @@ fn run_on_screen(take app: App) -> ui.Ending {
 
 fn main() -> u8 {
   options = cli.read<Options>("stemma") catch e { return cli.report(e) }
-  text = io.read_text(options.list.path()) catch e { return io.report(1, "stemma: {e}") }
+  path = options.list.path()
+  text = io.read_text(path) catch e { return io.report(1, "stemma: {e}") }
   inspection = sheet.parse(text) catch e {
     return io.report(1, "stemma: {options.list}: {system.unquoted_line(e.message())}")
   }
 
-  ending = run_on_screen(App { draft: Draft.new(inspection) }) catch e {
+  draft = Draft.new(ListFile.new(path, text), inspection)
+  ending = run_on_screen(App { draft }) catch e {
     return io.report(1, "stemma: can't use the terminal: {e}")
   }
 

@@ -32,6 +32,21 @@ test "Ctrl-C isn't a success" {
   expect main() == 130
 }
 
+test "w writes a correction to the file that was opened" {
+  run_as_written()
+  Stdin.after(1s, "f4wq")
+  expect main() == 0
+  expect io.read_text("list.csv") == "flaw,scene,Oslo,Rome\nHair,Quay,missing,copied\n"
+}
+
+test "quitting saves nothing, and Ctrl-C doesn't wait for the warning" {
+  run_as_written()
+  (keys, exit_code) = each(("f4qq", 0), ("f4\x03", 130), ("f4q\x03", 130))
+  before = io.read_text("list.csv")
+  Stdin.after(1s, keys)
+  expect main() == exit_code and io.read_text("list.csv") == before
+}
+
 test "the terminal is put back after SIGTERM" {
   run_as_written()  // If the signal were lost, the program would rightly keep running.
   Signals.after(1s, :term)

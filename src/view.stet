@@ -1,4 +1,5 @@
 // What the screen shows, and what each key does.
+import io
 import extra/term_ui as ui
 import extra/tui { Style }
 import ./branches { Branches }
@@ -39,6 +40,7 @@ pub data App {
   print: PrintId = 0,
   // What the last key did, if the page doesn't show that.
   notice: Text? = none,
+  is_asking_to_quit: Bool = false,
 }
 
 fn App.show_print(edit self, study: Study, print: PrintId) {
@@ -71,11 +73,45 @@ fn App.undo(edit self) {
   @notice = "Took back {spot}, {reversal.to.name} to {inspection.finding_under(reversal).name}."
 }
 
+fn App.save(edit self) {
+  count = @draft.save() catch e {
+    @notice = "Not saved: {why_not_saved(e)}. Your corrections are still here."
+    return
+  }
+
+  @notice = if count == 0 {
+    "There's nothing to save."
+  } else {
+    "Saved {count.with_noun("finding", "findings")} to {@draft.file.path}."
+  }
+}
+
+fn why_not_saved(error: io.Error) -> Text {
+  if error.reason is :changed {
+    "the file has changed since it was last read or saved"
+  } else {
+    "can't write {error.unquoted()}"
+  }
+}
+
+fn App.quit_or_warn(edit self) {
+  if @draft.unsaved == 0 { return ui.quit() }
+  @is_asking_to_quit = true
+  @notice =
+    "Not everything is saved. Press q again to quit without saving, or any other key to cancel."
+}
+
+// Any key clears the notice. Returns whether the key answered the warning about quitting, since it
+// then does nothing else.
+fn App.dismiss_notice(edit self, event: tui.Event) -> Bool {
+  was_asking = @is_asking_to_quit
+  (@notice, @is_asking_to_quit) = (none, false)
+  if was_asking and event is :key(:char('q'), :plain) { ui.quit() }
+  was_asking and event is not :key(:char('c'), :ctrl)
+}
+
 pub fn show(edit app: App) {
-  ui.intercept_keys(_ => {
-    app.notice = none
-    false
-  })
+  ui.intercept_keys(event => app.dismiss_notice(event))
 
   study = app.draft.study
   page_bar(study, edit app)
@@ -91,8 +127,9 @@ pub fn show(edit app: App) {
   }
 
   if ui.is_pressed(:char('u')) { app.undo() }
+  if ui.is_pressed(:char('w')) { app.save() }
   if app.scene is not none and ui.is_pressed(:escape, help: "whole film") { app.scene = none }
-  if ui.is_pressed(:char('q'), help: "quit") { ui.quit() }
+  if ui.is_pressed(:char('q'), help: "quit") { app.quit_or_warn() }
   if app.notice is some(notice) { ui.text(notice, style: Style { bold: true }) }
   if app.page is :findings or app.draft.can_undo() or app.draft.unsaved > 0 { editing_line(app) }
   help_line()
@@ -106,6 +143,7 @@ fn editing_line(app: App) {
     }
 
     key_hint('u', "undo")
+    key_hint('w', "save")
     if app.draft.unsaved > 0 {
       count = app.draft.unsaved.with_noun("unsaved finding", "unsaved findings")
       ui.label(count, style: findings_view.unsaved_style, align: :right, width: :fill)

@@ -1,8 +1,11 @@
 // A Session runs the view with no terminal.
+import system { FakeDisk }
 import extra/tui { Frame }
-import ./fixtures { jumbled_list, list_of, misread_history, sample }
+import ./fixtures { draft_of, jumbled_list, list_of, misread_history, opened, sample, sample_text }
 import ./inspection { Inspection }
 import ./sheet
+
+with Fs, Disk, FileInfo, FileControl = FakeDisk.new()
 
 const up = "\x1b[A"
 const down = "\x1b[B"
@@ -10,7 +13,7 @@ const right = "\x1b[C"
 const left = "\x1b[D"
 const escape = "\x1b"
 
-fn app_for(list: Inspection) -> App { App { draft: Draft.new(list) } }
+fn app_for(list: Inspection) -> App { App { draft: draft_of(list) } }
 
 fn render(edit app: App, edit session: ui.Session) -> Frame {
   session.render((edit provider) => with ui.View = edit provider { show(edit app) })
@@ -219,6 +222,10 @@ fn Sitting.new(list: Inspection) -> Sitting {
   Sitting { app: app_for(list), session: ui.Session.new((80, 24)) }
 }
 
+fn Sitting.with_file(text: Str) -> Sitting {
+  Sitting { app: App { draft: opened(text) }, session: ui.Session.new((80, 24)) }
+}
+
 fn Sitting.frame(edit self) -> Frame { render(edit @app, edit @session) }
 
 // Returns the screen after the keys, with each run of spaces and borders as one space.
@@ -231,7 +238,7 @@ test "f shows each print's finding for the selected flaw, and the keys that chan
   var sitting = Sitting.new(sample())
   screen = sitting.press("f{down.repeat(3)}")
   expect screen.contains("Paris absent") and screen.contains("Rochester physical")
-  expect screen.contains("1 physical 2 copied 3 absent 4 missing u undo")
+  expect screen.contains("1 physical 2 copied 3 absent 4 missing u undo w save")
 }
 
 test "1 to 4 set the selected print's finding, which is marked with what the file says" {
@@ -297,4 +304,54 @@ test "a long name hides neither a finding nor what the file says" {
     Sitting.new(sheet.parse("flaw,scene,BFI National Archive nitrate print\nHair,Quay,p"))
   screen = sitting.press("f4")
   expect screen.contains("missing (file: physical)") and screen.contains("nitrate print")
+}
+
+test "w saves and says so, and u goes back past a save" {
+  var sitting = Sitting.with_file(sample_text())
+  expect sitting.press("w").contains("There's nothing to save.")
+
+  saved = sitting.press("f4w")
+  expect saved.contains("Saved 1 finding to list.csv.")
+  expect not saved.contains("unsaved") and not saved.contains("file:")
+  expect io.read_text("list.csv") == sample_text().replace("titles,C", "titles,M")
+
+  undone = sitting.press("u")
+  expect undone.contains("1 unsaved finding") and undone.contains("Paris copied (file: missing)")
+  expect sitting.press("t").contains("u undo w save 1 unsaved finding")
+  _ = sitting.press("w")
+  expect io.read_text("list.csv") == sample_text()
+}
+
+test "if the file can't be written, w says why, and works once it can" {
+  var sitting = Sitting.with_file(sample_text())
+  Fs.free_bytes = 0
+  refused = sitting.press("f4w")
+  expect refused.contains("Not saved: can't write list.csv: the disk is full")
+  expect refused.contains("1 unsaved finding") and io.read_text("list.csv") == sample_text()
+
+  Fs.free_bytes = 1_000_000
+  expect sitting.press("w").contains("Saved 1 finding")
+}
+
+test "w leaves a file that has changed, and q warns each time before it quits" {
+  var sitting = Sitting.with_file(sample_text())
+  _ = sitting.press("f4")
+  theirs = sample_text() + "Tear,Homecoming,A,A,A,A,A,A,A,A,A,P\n"
+  io.save("list.csv", theirs)
+
+  refused = sitting.press("w")
+  expect refused.contains("the file has changed") and refused.contains("1 unsaved finding")
+  expect sitting.press("q").contains("q again")
+  expect not sitting.press(down).contains("q again")
+  expect sitting.press("q").contains("q again") and not sitting.session.has_quit()
+
+  _ = sitting.press("q")
+  expect sitting.session.has_quit() and io.read_text("list.csv") == theirs
+}
+
+test "the key that cancels the warning does nothing else" {
+  var sitting = Sitting.with_file(sample_text())
+  before = sitting.press("f4")
+  expect sitting.press("q{each(down, escape, "\r", "w", "u", "1", "t", "Q")}") == before
+  expect not sitting.session.has_quit()
 }
