@@ -1,11 +1,14 @@
 // The list as the restorer has corrected it so far, and how it differs from the file.
 import ./inspection { Change, Finding, FlawId, Inspection }
 import ./list_file { ListFile }
+import ./recheck { Recheck }
 import ./study { Study }
 
 // The screen copies its state for every key, so whatever is large is Frozen.
 pub type Draft {
   pub readonly study: Frozen<Study>,
+  // This is none until it's asked for, and again after each correction.
+  pub readonly recheck: Frozen<Recheck>? = none,
   // How many findings differ from the file.
   pub readonly unsaved: Size,
   pub readonly file: ListFile,
@@ -55,10 +58,17 @@ pub fn Draft.save(edit self) -> Size {
   count
 }
 
+// Begins the search for suggestions, or takes it a step further.
+pub fn Draft.advance_recheck(edit self) {
+  var recheck = if @recheck is some(begun) { copy begun.value } else { Recheck.new(@study) }
+  recheck.step()
+  @recheck = Frozen.of(recheck)
+}
+
 fn Draft.apply(edit self, change: Change) {
   study = Study.new(@inspection().after(change))
   @unsaved = differences(study.family.inspection, @saved.family.inspection)
-  @study = Frozen.of(study)
+  (@study, @recheck) = (Frozen.of(study), none)
 }
 
 fn differences(one: Inspection, other: Inspection) -> Size {

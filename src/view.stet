@@ -9,6 +9,7 @@ import ./evidence
 import ./findings_view
 import ./inspection { Change, Finding, FlawId, PrintId, SceneId }
 import ./prose { Line }
+import ./recheck_view
 import ./scenes
 import ./study { Study }
 import ./tree_view
@@ -17,6 +18,7 @@ pub table Page   | key: Char | title: Str {
   tree           | 't'       | "Family tree"
   scenes         | 's'       | "Scenes"
   contradictions | 'c'       | "Contradictions"
+  recheck        | 'r'       | "Recheck"
   findings       | 'f'       | "Findings"
 }
 
@@ -35,6 +37,7 @@ pub data App {
   scene: SceneId? = none,
   scene_row: Size = 0,
   contradiction_row: Size = 0,
+  suggestion_row: Size = 0,
   // What's selected on the Findings page.
   flaw: FlawId = 0,
   print: PrintId = 0,
@@ -54,10 +57,16 @@ fn App.narrow(edit self, study: Study, scene: SceneId) {
   if scenes.nearest(study, scene).first() is some(best) { @show_print(study, best.print) }
 }
 
+// Brings the selections up to date after the findings have changed.
+fn App.catch_up(edit self, before: Study) {
+  @branches.carry_over(before.family, @draft.study.family)
+  @suggestion_row = 0
+}
+
 fn App.correct(edit self, change: Change) {
   before = @draft.study
   @draft.correct(change)
-  @branches.carry_over(before.family, @draft.study.family)
+  @catch_up(before.value)
 }
 
 fn App.undo(edit self) {
@@ -67,7 +76,7 @@ fn App.undo(edit self) {
     return
   }
 
-  @branches.carry_over(before.family, @draft.study.family)
+  @catch_up(before.value)
   inspection = before.family.inspection
   spot = "{inspection.flaw_label(reversal.flaw)} in {inspection.prints[reversal.print]}"
   @notice = "Took back {spot}, {reversal.to.name} to {inspection.finding_under(reversal).name}."
@@ -123,6 +132,7 @@ pub fn show(edit app: App) {
     :tree => tree_page(study, edit app)
     :scenes => scenes_page(study, edit app)
     :contradictions => contradictions_page(study, edit app)
+    :recheck => recheck_page(edit app)
     :findings => findings_page(edit app)
   }
 
@@ -131,7 +141,8 @@ pub fn show(edit app: App) {
   if app.scene is not none and ui.is_pressed(:escape, help: "whole film") { app.scene = none }
   if ui.is_pressed(:char('q'), help: "quit") { app.quit_or_warn() }
   if app.notice is some(notice) { ui.text(notice, style: Style { bold: true }) }
-  if app.page is :findings or app.draft.can_undo() or app.draft.unsaved > 0 { editing_line(app) }
+  is_editing = app.page is :recheck | :findings or app.draft.can_undo() or app.draft.unsaved > 0
+  if is_editing { editing_line(app) }
   help_line()
 }
 
@@ -189,6 +200,10 @@ fn text_panel(title: Str, subject: Str, lines: [Line]) {
   ui.panel(title, width: :fill, padding: (1, 0), () => prose.show(subject, lines))
 }
 
+fn message_panel(message: Str) {
+  ui.panel("", height: :fill, padding: (1, 0), () => ui.text(message))
+}
+
 fn tree_page(study: Study, edit app: App) {
   ui.row(height: :fill, () => {
     list_panel("Prints", () => tree_view.show(study, edit app.branches, app.scene))
@@ -215,12 +230,7 @@ fn contradictions_page(study: Study, edit app: App) {
   flaws = study.contradictions(app.scene)
   if flaws.is_empty() {
     place = if app.scene is none { "" } else { " in this scene" }
-    return ui.panel(
-      "",
-      height: :fill,
-      padding: (1, 0),
-      () => ui.text("No flaw{place} contradicts the tree."),
-    )
+    return message_panel("No flaw{place} contradicts the tree.")
   }
 
   ui.row(height: :fill, () => {
@@ -237,6 +247,27 @@ fn contradictions_page(study: Study, edit app: App) {
     if ui.is_pressed(:enter, help: "find in the tree") {
       app.show_print(study, study.traces[flaw].misfits()[0])
     }
+  })
+}
+
+// A small list is done in the first step, so keys that were typed ahead find its suggestions.
+fn recheck_page(edit app: App) {
+  if app.draft.recheck is none { app.draft.advance_recheck() }
+  recheck = app.draft.recheck else panic("it has begun")
+  if not recheck.is_done() and ui.every("recheck", 1ms) { app.draft.advance_recheck() }
+  if not recheck.is_done() or recheck.suggestions.is_empty() {
+    return message_panel(recheck_view.status(recheck))
+  }
+
+  ui.row(height: :fill, () => {
+    list_panel("Suggestions for the whole film", () => {
+      app.suggestion_row = recheck_view.suggestion_list(recheck, app.suggestion_row)
+    })
+
+    suggestion = recheck.suggestions[app.suggestion_row]
+    lines = recheck_view.explain(recheck, suggestion)
+    text_panel("What it would do", "suggestion {suggestion.change}", lines)
+    if ui.is_pressed(:enter, help: "correct it") { app.correct(suggestion.change) }
   })
 }
 

@@ -256,7 +256,7 @@ test "1 to 4 set the selected print's finding, which is marked with what the fil
 
 test "the other pages don't take those keys" {
   var sitting = Sitting.new(sample())
-  expect not sitting.press("{each("t", "s", "c")}1").contains("unsaved")
+  expect not sitting.press("{each("t", "s", "c", "r")}1").contains("unsaved")
 }
 
 test "every page says how many findings are unsaved" {
@@ -354,4 +354,112 @@ test "the key that cancels the warning does nothing else" {
   before = sitting.press("f4")
   expect sitting.press("q{each(down, escape, "\r", "w", "u", "1", "t", "Q")}") == before
   expect not sitting.session.has_quit()
+}
+
+// The left panel's words, whichever rows they've wrapped to.
+fn Sitting.listed(edit self) -> Text { left_rows(@frame().text()).join(" ") }
+
+test "r lists the whole film's suggestions, even when it's narrowed" {
+  var sitting = Sitting.new(sample())
+  _ = sitting.press("{each("", "s{down}\r")}r")
+  expect sitting.listed()
+    == "Speck by the mast (The storm) London: copied to absent leaves 1 contradiction "
+      + "Speck by the mast (The storm) Prague: copied to absent leaves 1 contradiction "
+      + "Grease pencil cross (Homecoming) Wellington: physical to absent leaves 1 contradiction "
+      + "Grease pencil cross (Homecoming) Amsterdam: physical to absent leaves 1 contradiction"
+}
+
+test "the sample is mended by two suggestions, and put back byte for byte" {
+  var sitting = Sitting.with_file(sample_text())
+  first = sitting.press("r\r")
+  expect first.contains("Contradictions (1)") and first.contains("1 unsaved finding")
+  expect sitting.listed()
+    == "Grease pencil cross (Homecoming) Wellington: physical to absent leaves 0 contradictions "
+      + "Grease pencil cross (Homecoming) Amsterdam: physical to absent leaves 0 contradictions"
+
+  second = sitting.press("{down}\r")
+  expect second.contains("Contradictions (0)") and second.contains("2 unsaved findings")
+  expect second.contains("No suggestions.") and sitting.press("\r") == second
+
+  expect sitting.press("u").contains("in Amsterdam, physical to absent.")
+  expect not sitting.press("w").contains("unsaved")
+  expect io.read_text("list.csv")
+    == sample_text().replace("mast,The storm,M,C", "mast,The storm,M,A")
+
+  undone = sitting.press("u")
+  expect undone.contains("Contradictions (2)") and undone.contains("1 unsaved finding")
+  expect sitting.listed().count("leaves 1") == 4
+  _ = sitting.press("w")
+  expect io.read_text("list.csv") == sample_text()
+}
+
+// What's written in the right panel from this heading on.
+fn Sitting.text_from(edit self, heading: Str) -> Text {
+  rows = @frame().text().lines().filter_map(line => line.cut_text("││").1)
+  words = rows.join(" ").replace("│", " ").words().list().join(" ")
+  words.cut_text(heading).1?.trim() else "no such heading"
+}
+
+test "a suggestion names what it would clear, and taking it moves the tree" {
+  var sitting = Sitting.with_file("""
+    flaw,scene,Oslo,Rome,Lima
+    Tramline,Quay,p,c,m
+    Hair,Quay,p,c,m
+    Splice,Quay,p,c,m
+    Stain,Storm,c,a,m
+    """)
+  expect sitting.press("r").contains("Contradictions (3)")
+  for keys in ["", down, down] {
+    expect not sitting.press(keys).contains("would add")
+    expect sitting.text_from("It would clear") == "• Tramline (Quay) • Hair (Quay) • Splice (Quay)"
+  }
+
+  _ = sitting.press("\r")
+  family = sitting.app.draft.study.family
+  expect family.parent(family.places[1]) == family.places[0]
+}
+
+test "a suggestion names what it would add, too" {
+  var sitting = Sitting.new(list_of("pca pca pca caa acc"))
+  _ = sitting.press("r")
+  expect sitting.text_from("would have")
+    == "1. It would add • f5 (s1) It would clear • f1 (s1) • f2 (s1) • f3 (s1)"
+}
+
+test "the third suggestion is saved in a spreadsheet's file, and no other byte changes" {
+  start = "\u{feff}flaw;scene;Oslo;Rome\r\n\"Hair; long\";Quay;Physical;Copied\r\n;;;\r\n"
+    + "Hair;Quay; p ;c\r\nHair;Quay;Copied;"
+  var sitting = Sitting.with_file("{start}Absent")
+  expect sitting.press("r{down}{down}").contains("Contradictions (2)")
+  _ = sitting.press("\rw")
+  expect io.read_text("list.csv") == "{start}Copied"
+}
+
+test "a correction on the Findings page changes the suggestions" {
+  var sitting = Sitting.new(list_of("pc cc"))
+  expect sitting.press("r").contains("No suggestions.")
+  expect sitting.press("f{down}\t{down}3r").contains("B: absent to copied")
+}
+
+test "it says so if there are contradictions that no one change would lessen" {
+  var sitting = Sitting.new(list_of("ppp"))
+  expect sitting.press("r").contains("No suggestions. No change")
+}
+
+test "Enter leaves as many contradictions as the selected row promised" (seed: u64, row: u8) {
+  var sitting = Sitting.new(misread_history(seed))
+  _ = sitting.press("r{down.repeat(row % 8)}")
+  promised = ui.highlighted_text(sitting.frame()).cut_text("leaves ").1?.words().first()
+  if promised is some(count) {
+    expect sitting.press("\r").contains("Contradictions ({count})")
+  }
+}
+
+test "every page's keys fit 80 columns, when it's narrowed and has corrections" {
+  var sitting = Sitting.new(sample())
+  page = each(Page.all)
+  _ = sitting.press("s{down}{down}\rf3{page.key}")
+  rows = sitting.frame().text().lines().map(row => "{row}")
+  expect rows[0].contains("r Recheck  f Findings") and rows[22].contains("u undo  w save")
+  expect rows[23].starts_with("↑↓ move  tab other side") and rows[23].contains("q quit")
 }
