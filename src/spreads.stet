@@ -33,3 +33,19 @@ pub fn Spread.relation_to(self, other: Spread) -> Relation {
     else => :neither
   }
 }
+
+// A clash needs a print with both flaws, and one with each but not the other. These are the prints
+// that are the only one of their kind, so that the clash rests on them alone.
+pub fn Spread.lone_witnesses(self, other: Spread) -> List<PrintId> {
+  only_shared(@bearers, other.bearers)
+    + only_shared(@bearers, other.lackers)
+    + only_shared(@lackers, other.bearers)
+}
+
+// The print that's in both sets, if there's exactly one.
+pub fn only_shared(one: BitSet, other: BitSet) -> List<PrintId> {
+  if one.count_shared(other) != 1 { return [] }
+  var shared = copy one
+  shared.retain_all(other)
+  shared.list()
+}
