@@ -43,6 +43,15 @@ pub fn opened(text: Str) -> Draft {
   Draft.new(ListFile.new("list.csv", text), parsed(text))
 }
 
+// Fills out a list with prints and flaws whose footage is all missing.
+pub fn padded(list: Inspection, print_count: Size, flaw_count: Size) -> Inspection {
+  var prints = list.prints, flaws = list.flaws
+  while prints.size < print_count { prints.push("P{prints.size + 1}") }
+  flaws.grow_to(flaw_count, Flaw { name: "padding", scene: 0, findings: [] })
+  for edit flaw in flaws { flaw.findings.grow_to(print_count, :missing) }
+  Inspection.new(prints, list.scenes, flaws)
+}
+
 // Writes a tree as in "?(A B(C))", where ? is a lost source.
 pub fn outline(inspection: Inspection, nodes: [Node]) -> Text {
   var trees = List<Text>(), at = 0

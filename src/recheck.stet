@@ -6,11 +6,18 @@ import cores
 import tasks
 import ./inspection { Change, Finding, FlawId, Inspection }
 import ./study { Study }
+import ./suspects { Spot }
+
+// Up to this size every change is tried, however long that takes.
+const max_small_prints = 20
+const max_small_flaws = 250
+
+// A larger list's suggestions are due within 15 seconds.
+const max_suspects = 100
+const time_limit = 12s
 
 // A step ends with the first batch that finishes after this long.
 const step_time = 200ms
-
-const changes_per_core = 8
 
 // `left` has the flaws that would be contradictions after the change.
 pub data Suggestion { change: Change, left: List<FlawId> }
@@ -21,48 +28,99 @@ fn Suggestion.order(self) -> (Size, Size, Size, Int) {
 
 pub type Recheck {
   pub readonly study: Frozen<Study>,
+  // Whether no change that's left out of `changes` could be a suggestion.
+  pub readonly is_thorough: Bool,
   pub readonly changes: List<Change>,
   // How many of those have been tried.
   pub readonly tried: Size = 0,
   // The best is first.
   pub readonly suggestions: List<Suggestion> = [],
+  time_left: Duration = forever,
 }
 
 pub fn Recheck.new(take study: Frozen<Study>) -> Recheck {
+  if study.contradictions(none).is_empty() {
+    return Recheck { study, is_thorough: true, changes: [] }
+  }
+
   inspection = study.family.inspection
-  var changes = List<Change>()
-  if study.contradictions(none).size > 0 {
-    for flaw in 0..inspection.flaws.size {
-      for print in 0..inspection.prints.size { changes.append(changes_to(inspection, flaw, print)) }
+  if inspection.prints.size <= max_small_prints and inspection.flaws.size <= max_small_flaws {
+    return Recheck {
+      study,
+      is_thorough: true,
+      changes: changes_to(inspection, all_spots(inspection)),
     }
   }
 
-  Recheck { study, changes }
+  began = Clock.monotonic()
+  changes = changes_to(inspection, suspects.likeliest(study).first_items(max_suspects))
+  Recheck {
+    study,
+    is_thorough: false,
+    changes,
+    time_left: time_limit - (Clock.monotonic() - began),
+  }
+}
+
+fn all_spots(inspection: Inspection) -> List<Spot> {
+  var spots = List<Spot>()
+  for flaw in 0..inspection.flaws.size {
+    for print in 0..inspection.prints.size { spots.push(Spot { flaw, print }) }
+  }
+
+  spots
 }
 
 // Whether footage is missing isn't something that's misread.
-fn changes_to(inspection: Inspection, flaw: FlawId, print: Size) -> List<Change> {
-  now = inspection.flaws[flaw].findings[print]
-  if now is :missing { return [] }
-  Finding.all.filter(to => to != now and to is not :missing).map(to => Change { flaw, print, to })
+fn changes_to(inspection: Inspection, spots: [Spot]) -> List<Change> {
+  var changes = List<Change>()
+  for spot in spots {
+    now = inspection.flaws[spot.flaw].findings[spot.print]
+    for to in Finding.all {
+      if to != now and to is not :missing and now is not :missing {
+        changes.push(Change { flaw: spot.flaw, print: spot.print, to })
+      }
+    }
+  }
+
+  changes
 }
 
-pub fn Recheck.is_done(self) -> Bool { @tried == @changes.size }
+pub fn Recheck.is_done(self) -> Bool { @tried == @changes.size or @time_left <= 0s }
 
 pub fn Recheck.step(edit self) {
   began = Clock.monotonic()
-  while not @is_done() and Clock.monotonic() - began < step_time {
-    batch = @changes[@tried..].first_items(cores.count() * changes_per_core)
-    study = @study
-    found = cores.map(batch, change => suggest(study.value, change))
-    @tried += batch.size
-    @suggestions.append(found.filter_map(suggestion => suggestion))
-  }
-
+  while not @is_done() and Clock.monotonic() - began < step_time { @try_batch() }
   @suggestions.sort_by(suggestion => suggestion.order())
 }
 
-fn suggest(study: Study, change: Change) -> Suggestion? {
-  left = Study.new(study.family.inspection.after(change)).contradictions(none)
-  if left.size < study.contradictions(none).size { Suggestion { change, left } } else { none }
+fn Recheck.try_batch(edit self) {
+  study = @study
+  outcomes = if @is_thorough {
+    // These are so quick that with one each, the cores would mostly be waiting for the next batch.
+    batch = @changes[@tried..].first_items(8 * cores.count())
+    cores.map(batch, change => try_change(study.value, change))
+  } else {
+    @try_in_time_left()
+  }
+
+  now = study.contradictions(none).size
+  @suggestions.append(outcomes.filter(outcome => outcome.left.size < now))
+  @tried += outcomes.size
+}
+
+// On a very deep tree one try can outlast the time limit, so those still running then are dropped.
+fn Recheck.try_in_time_left(edit self) -> List<Suggestion> {
+  (study, began) = (@study, Clock.monotonic())
+  batch = @changes[@tried..].first_items(cores.count())
+  outcomes = tasks.limit_waits(@time_left, () => tasks.map(batch, change => {
+    cores.compute(() => try_change(study.value, change))
+  }))
+
+  @time_left = if outcomes.has(none) { 0s } else { @time_left - (Clock.monotonic() - began) }
+  outcomes.filter_map(outcome => outcome)
+}
+
+fn try_change(study: Study, change: Change) -> Suggestion {
+  Suggestion { change, left: Study.new(study.family.inspection.after(change)).contradictions(none) }
 }

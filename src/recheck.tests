@@ -1,4 +1,4 @@
-import ./fixtures { drawn_lists, list_of, sample }
+import ./fixtures { drawn_lists, list_of, padded, sample }
 
 fn finished(list: Inspection) -> Recheck {
   var recheck = Recheck.new(Frozen.of(Study.new(list)))
@@ -62,4 +62,35 @@ fn model_suggestions(list: Inspection) -> List<Suggestion> {
 
 test "on a small list, every suggestion is listed, in order" (seed: u64) {
   for list in drawn_lists(seed) { expect finished(list).suggestions == model_suggestions(list) }
+}
+
+test "every change is tried with up to 20 prints and 250 flaws, and then only the likeliest" {
+  list = list_of("pca pca pca caa aaa")
+  largest = finished(padded(list, 20, 250))
+  expect largest.is_thorough and largest.tried == 2 * 15
+
+  (prints, flaws) = each((21, 250), (20, 251))
+  larger = finished(padded(list, prints, flaws))
+  expect not larger.is_thorough and larger.tried < largest.tried
+  expect larger.suggestions == largest.suggestions
+}
+
+test "what's suggested for a larger list is true, and in order" (seed: u64) {
+  for drawn in drawn_lists(seed) {
+    list = padded(drawn, 21, drawn.flaws.size)
+    recheck = finished(list)
+    expect recheck.suggestions
+      == model_suggestions(list).filter(found => recheck.changes.has(found.change))
+  }
+}
+
+test "when time runs out, a larger list's search ends with what it has found" {
+  var recheck = Recheck.new(Frozen.of(Study.new(padded(list_of("pc pc pc ca"), 21, 4))))
+  recheck.try_batch()
+  (tried, found) = (recheck.tried, copy recheck.suggestions)
+  expect not recheck.is_done() and found.size > 0
+
+  recheck.time_left = 0s
+  recheck.try_batch()
+  expect recheck.is_done() and recheck.tried == tried and recheck.suggestions == found
 }

@@ -44,6 +44,13 @@ fn flaws_only_in(inspection: Inspection, flaws: [FlawId], others: [FlawId]) -> L
   flaws.filter(id => not shared.has(id)).map(id => Line.item(inspection.flaw_label(id)))
 }
 
+// What the page says if there may be other suggestions.
+pub fn caveat(recheck: Recheck) -> Text? {
+  if recheck.is_thorough or not recheck.is_done() { return none }
+  reason = if recheck.tried < recheck.changes.size { "Time ran out" } else { "The list is large" }
+  "{reason}, so only the likeliest changes were tried ({recheck.tried} of them)."
+}
+
 // What the page says while it has no suggestions to list.
 pub fn status(recheck: Recheck) -> Text {
   if not recheck.is_done() {

@@ -255,6 +255,10 @@ fn recheck_page(edit app: App) {
   if app.draft.recheck is none { app.draft.advance_recheck() }
   recheck = app.draft.recheck else panic("it has begun")
   if not recheck.is_done() and ui.every("recheck", 1ms) { app.draft.advance_recheck() }
+  if recheck_view.caveat(recheck) is some(caveat) {
+    ui.text(" {caveat}", style: Style { color: :yellow })
+  }
+
   if not recheck.is_done() or recheck.suggestions.is_empty() {
     return message_panel(recheck_view.status(recheck))
   }

@@ -1,7 +1,10 @@
 // A Session runs the view with no terminal.
+import clock { FakeClock }
 import system { FakeDisk }
 import extra/tui { Frame }
-import ./fixtures { draft_of, jumbled_list, list_of, misread_history, opened, sample, sample_text }
+import ./fixtures {
+  draft_of, jumbled_list, list_of, misread_history, opened, padded, sample, sample_text,
+}
 import ./inspection { Inspection }
 import ./sheet
 
@@ -462,4 +465,28 @@ test "every page's keys fit 80 columns, when it's narrowed and has corrections" 
   rows = sitting.frame().text().lines().map(row => "{row}")
   expect rows[0].contains("r Recheck  f Findings") and rows[22].contains("u undo  w save")
   expect rows[23].starts_with("↑↓ move  tab other side") and rows[23].contains("q quit")
+}
+
+test "the page says so if it tried only the likeliest changes, whether or not any helped" {
+  (words, shown) = each(("pc pc ca", "leaves 0"), ("ppp", "No suggestions."))
+  prints = each(20, 21)
+  var sitting = Sitting.new(padded(list_of(words), prints, 3))
+  screen = sitting.press("r")
+  expect screen.contains(shown) and screen.contains("only the likeliest") == (prints == 21)
+}
+
+// This clock moves on whenever it's read, so each step has time for one batch.
+test "a long search shows its progress, and takes keys" with Clock = FakeClock { step: 150 } {
+  var sitting = Sitting.new(sample())
+  expect sitting.press("r").contains("Trying change")
+  expect not sitting.press("\r").contains("unsaved")
+  expect sitting.press("t").contains("Common source")
+
+  _ = sitting.press("r")
+  for _ in 0..100 {
+    sitting.session.advance(1ms)
+    _ = sitting.frame()
+  }
+
+  expect sitting.listed().count("leaves 1") == 4
 }

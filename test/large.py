@@ -3,7 +3,9 @@
 
 Each is a real history of 200 prints and 5,000 flaws, in which some findings may be written down
 wrongly. The sound flaws should outvote those, so each contradiction should be a mistake's doing.
+Recheck should have its suggestions in time, and the first should do what it promises.
 """
+import contextlib
 import fcntl
 import os
 import pty
@@ -100,10 +102,11 @@ def resize(keyboard, rows, columns):
     fcntl.ioctl(keyboard, termios.TIOCSWINSZ, struct.pack("4H", rows, columns, 0, 0))
 
 
-def browse(rows):
-    """Visits each page, and returns the flaws that are listed as contradictions."""
+@contextlib.contextmanager
+def running(rows):
+    """Opens the list, and then quits. Gives the program, its keyboard and the contradictions' count."""
     with open("large.csv", "w") as file:
-        print("flaw,scene", *(f"Print {at}" for at in range(PRINTS)), sep=",", file=file)
+        print("flaw,scene", *(f"Print {at}" for at in range(len(rows[0]))), sep=",", file=file)
         for flaw, row in enumerate(rows):
             print(f"Flaw {flaw},Scene {flaw % SCENES}", *row, sep=",", file=file)
 
@@ -113,7 +116,23 @@ def browse(rows):
     os.close(terminal)
 
     try:
-        count = int(wait_for(keyboard, rb"Contradictions \((\d+)\)")[1])
+        yield program, keyboard, int(wait_for(keyboard, rb"Contradictions \((\d+)\)")[1])
+
+        os.write(keyboard, b"q")
+        try:
+            while os.read(keyboard, 1 << 16):
+                pass
+        except OSError:
+            pass  # On Linux, this is how a read says that the program has closed the terminal.
+        assert program.wait() == 0
+    finally:
+        program.kill()
+        os.close(keyboard)
+
+
+def browse(rows):
+    """Visits the tree, the contradictions and the scenes, and returns the flaws that are listed."""
+    with running(rows) as (program, keyboard, count):
         os.write(keyboard, b"c")
         wait_for(keyboard, rb"It fits best" if count else rb"contradicts")
 
@@ -130,18 +149,45 @@ def browse(rows):
         for keys, shown in [(b"s", rb"Nearest the original"), (b"\r", rb"#1")]:
             os.write(keyboard, keys)
             wait_for(keyboard, shown)
+    return listed
 
-        os.write(keyboard, b"q")
-        try:
-            while os.read(keyboard, 1 << 16):
-                pass
-        except OSError:
-            pass  # On Linux, this is how a read says that the program has closed the terminal.
-        assert program.wait() == 0
-        return listed
-    finally:
-        program.kill()
-        os.close(keyboard)
+
+def take_first_suggestion(rows):
+    """Takes it and saves it. Returns how many contradictions there were, and how many are left."""
+    with running(rows) as (_, keyboard, count):
+        with open("large.csv", "rb") as file:
+            before = file.read()
+
+        began = time.monotonic()
+        os.write(keyboard, b"r")
+        promised = int(wait_for(keyboard, rb"leaves (\d+) contradiction")[1])
+        assert time.monotonic() - began < 15
+
+        os.write(keyboard, b"\rtw")
+        wait_for(keyboard, rb"Saved 1 finding")
+
+    with open("large.csv", "rb") as file:
+        after = file.read()
+    assert len(after) == len(before) and sum(a != b for a, b in zip(after, before)) == 1
+
+    saved = [line.split(",")[2:] for line in after.decode().splitlines()[1:]]
+    with running(saved) as (_, _, left):
+        assert left == promised < count, (left, promised, count)
+    return count, left
+
+
+def with_one_false_flaw(rng, truth):
+    """Gives a print with three copies a flaw from another branch, which all four of them lack."""
+    copies = [set() for _ in range(PRINTS)]
+    for row in truth:
+        if "p" in row:
+            copies[row.index("p")] |= prints_with(row, "c")
+
+    source = rng.choice([at for at in range(PRINTS) if len(copies[at]) == 3])
+    rows = [list(row) for row in truth]
+    elsewhere = [row for row in rows if "c" in row and copies[source] | {source} <= prints_with(row, "a")]
+    rng.choice(elsewhere)[source] = "c"
+    return rows
 
 
 rng = random.Random(1927)
@@ -164,3 +210,13 @@ for title, prints, findings in [
     assert listed <= allowed, f"wrongly listed: {sorted(listed - allowed)}"
     if prints is leaves:
         assert len(listed) <= MISTAKES, len(listed)
+
+print("Rechecking those mistakes of every kind")
+take_first_suggestion(rows)
+
+print("Rechecking one false flaw on a print with three copies")
+count, left = take_first_suggestion(with_one_false_flaw(rng, truth))
+assert count > 1 and left == 0
+
+print("Rechecking the largest list for which every change is tried")
+take_first_suggestion([row[:20] for row in miswritten(rng, truth[:250], range(20), "pca")])
