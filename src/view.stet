@@ -277,6 +277,8 @@ fn recheck_page(edit app: App) {
 
 fn findings_page(edit app: App) {
   flaws = app.draft.inspection().flaws_in(app.scene)
+  if flaws.is_empty() { return message_panel("No flaws are listed.") }
+
   ui.row(height: :fill, () => {
     list_panel("Flaws", () => {
       app.flaw = findings_view.flaw_list(app.draft, flaws, app.flaw)

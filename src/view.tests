@@ -6,6 +6,7 @@ import ./fixtures {
   draft_of, jumbled_list, list_of, misread_history, opened, padded, sample, sample_text,
 }
 import ./inspection { Inspection }
+import ./list_file { ListFile }
 import ./sheet
 
 with Fs, Disk, FileInfo, FileControl = FakeDisk.new()
@@ -203,12 +204,25 @@ test "a deep row still has room for its name" {
   expect render(edit app, edit session).text().contains("(6) • G")
 }
 
+fn text_of(list: Inspection) -> Text {
+  var text = "flaw,scene,{list.prints.join(",")}\n"
+  for flaw in list.flaws {
+    findings = flaw.findings.map(finding => finding.name).join(",")
+    text.add("{flaw.name},{list.scenes[flaw.scene]},{findings}\n")
+  }
+
+  text
+}
+
 test "no keys or clicks break the screen, at any size" (
   seed: u64,
   size: (u8, u8),
   choices: List<u8>,
 ) {
-  var app = app_for(misread_history(seed)), session = ui.Session.new((Int(size.0), Int(size.1) / 4))
+  list = misread_history(seed)
+  io.save("list.csv", text_of(list))
+  var app = App { draft: Draft.new(ListFile.new("list.csv", text_of(list)), list) }
+  var session = ui.Session.new((Int(size.0), Int(size.1) / 4))
   _ = render(edit app, edit session)
   for choice in choices {
     events = session.active_events()
@@ -489,4 +503,9 @@ test "a long search shows its progress, and takes keys" with Clock = FakeClock {
   }
 
   expect sitting.listed().count("leaves 1") == 4
+}
+
+test "the Findings page opens on a scene with no flaws" {
+  var sitting = Sitting.new(Inspection.new(["A"], ["s1"], []))
+  expect sitting.press("s\rf1").contains("No flaws are listed.")
 }
