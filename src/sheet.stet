@@ -121,6 +121,7 @@ fn next_row(edit reader: csv.Reader) -> Row? {
 
 // Makes a cell one line that's safe to show on a terminal.
 fn tidy(cell: Str) -> Text {
+  if cell.bytes.all(byte => byte.is_letter()) { return cell }  // as nearly every finding is
   printf.replace_control_chars(unicode.words(cell).list().join(" "))
 }
 
