@@ -1,7 +1,7 @@
 // The list as the restorer has corrected it so far, and how it differs from the file.
 import ./inspection { Change, Finding, FlawId, Inspection }
 import ./list_file { ListFile }
-import ./recheck { Recheck }
+import ./recheck { Recheck, contradictions_after }
 import ./study { Study }
 
 // The screen copies its state for every key, so whatever is large is Frozen.
@@ -17,6 +17,9 @@ pub type Draft {
   // The change that would take back each correction, with the latest last.
   reversals: List<Change>,
 }
+  // **What's shown is what a fresh study of the corrected findings gives.**
+  claim @study.value == Study.new(@study.family.inspection)
+  claim if @recheck is some(recheck) { recheck.study == @study }
 
 pub fn Draft.new(take file: ListFile, take inspection: Inspection) -> Draft {
   study = Frozen.of(Study.new(inspection))
@@ -32,6 +35,11 @@ pub fn Draft.saved_findings(self, flaw: FlawId) -> [Finding] {
 
 // Setting a finding to what it already is isn't a correction.
 pub fn Draft.correct(edit self, change: Change) {
+  // **A correction leaves the contradictions that Recheck found for it.**
+  claim if (old @study).family.inspection.finding_under(change) != change.to {
+    @study.contradictions(none) == contradictions_after((old @study).value, change)
+  }
+
   before = @inspection().finding_under(change)
   if before == change.to { return }
 
@@ -50,6 +58,10 @@ pub fn Draft.undo(edit self) -> Change? {
 
 // Returns how many findings it saved. The corrections can still be undone afterward.
 pub fn Draft.save(edit self) -> Size {
+  claim if old @unsaved == 0 { ListFile.save never called }
+  claim if fails { @unsaved == old @unsaved and @saved == old @saved }
+  claim @study == old @study and @reversals == old @reversals
+
   count = @unsaved
   if count == 0 { return 0 }
 

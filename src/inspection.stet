@@ -88,6 +88,21 @@ pub fn Inspection.finding_under(self, change: Change) -> Finding {
 }
 
 pub fn Inspection.after(self, change: Change) -> Inspection {
+  // The one finding changes, and nothing else does.
+  claim result.prints == @prints and result.scenes == @scenes and result.flaws.size == @flaws.size
+  claim every id, flaw in result.flaws {
+    flaw.name == @flaws[id].name
+      and flaw.scene == @flaws[id].scene
+      and every print, finding in flaw.findings {
+        finding
+          == if id == change.flaw and print == change.print {
+            change.to
+          } else {
+            @flaws[id].findings[print]
+          }
+      }
+  }
+
   var flaws = @flaws
   flaws[change.flaw].findings[change.print] = change.to
   Inspection.new(@prints, @scenes, flaws)

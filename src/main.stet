@@ -38,6 +38,9 @@ fn run_on_screen(take app: App) -> ui.Ending {
 }
 
 fn main() -> u8 {
+  // **Nothing but a save writes to any file.**
+  claim never uses files except [files.read, Draft.save]
+
   options = cli.read<Options>("stemma") catch e { return cli.report(e) }
   path = options.list.path()
   text = io.read_text(path) catch e { return io.report(1, "stemma: {e}") }

@@ -37,8 +37,42 @@ pub type Recheck {
   pub readonly suggestions: List<Suggestion> = [],
   time_left: Duration = forever,
 }
+  claim every found in @suggestions { found.left.size < @study.contradictions(none).size }
+  // **Each suggestion would leave what it says, and none that was tried is left out.** The prover
+  // can't follow the tasks that a larger list's tries run in.
+  claim if @is_thorough {
+    every found in @suggestions {
+      found.left == contradictions_after(@study.value, found.change) and @changes.has(found.change)
+    }
+  }
+  claim if @is_thorough {
+    every at in 0..@tried {
+      @changes.get(at) is some(change)
+        and (contradictions_after(@study.value, change).size >= @study.contradictions(none).size
+          or any found in @suggestions { found.change == change })
+    }
+  }
+  claim if @is_thorough { @time_left == forever }
+
+// It turns one of physical, copied and absent into another.
+spec fn is_allowed(inspection: Inspection, change: Change) -> Bool {
+  inspection.flaws.get(change.flaw)?.findings.get(change.print) is some(now)
+    and now is :physical | :copied | :absent
+    and change.to is :physical | :copied | :absent
+    and change.to != now
+}
 
 pub fn Recheck.new(take study: Frozen<Study>) -> Recheck {
+  claim result.study == study
+  claim every change in result.changes { is_allowed(study.family.inspection, change) }
+  claim if study.family.inspection.prints.size <= 20
+      and study.family.inspection.flaws.size <= 250
+      and study.contradictions(none).size > 0 {
+    result.is_thorough and every change: Change {
+      result.changes.has(change) == is_allowed(study.family.inspection, change)
+    }
+  }
+
   if study.contradictions(none).is_empty() {
     return Recheck { study, is_thorough: true, changes: [] }
   }
@@ -63,6 +97,10 @@ pub fn Recheck.new(take study: Frozen<Study>) -> Recheck {
 }
 
 fn all_spots(inspection: Inspection) -> List<Spot> {
+  claim every spot: Spot {
+    result.has(spot) == (spot.flaw < inspection.flaws.size and spot.print < inspection.prints.size)
+  }
+
   var spots = List<Spot>()
   for flaw in 0..inspection.flaws.size {
     for print in 0..inspection.prints.size { spots.push(Spot { flaw, print }) }
@@ -71,24 +109,45 @@ fn all_spots(inspection: Inspection) -> List<Spot> {
   spots
 }
 
-// Whether footage is missing isn't something that's misread.
 fn changes_to(inspection: Inspection, spots: [Spot]) -> List<Change> {
+  claim every change: Change {
+    result.has(change)
+      == (spots.has(Spot { flaw: change.flaw, print: change.print })
+        and is_allowed(inspection, change))
+  }
+
   var changes = List<Change>()
-  for spot in spots {
-    now = inspection.flaws[spot.flaw].findings[spot.print]
-    for to in Finding.all {
-      if to != now and to is not :missing and now is not :missing {
-        changes.push(Change { flaw: spot.flaw, print: spot.print, to })
-      }
+  for at, spot in spots {
+    invariant every change: Change {
+      changes.has(change)
+        == (spots[..at].has(Spot { flaw: change.flaw, print: change.print })
+          and is_allowed(inspection, change))
     }
+
+    (one, other) = alternatives(inspection.flaws[spot.flaw].findings[spot.print]) else continue
+    changes.push(Change { flaw: spot.flaw, print: spot.print, to: one })
+    changes.push(Change { flaw: spot.flaw, print: spot.print, to: other })
   }
 
   changes
 }
 
-pub fn Recheck.is_done(self) -> Bool { @tried == @changes.size or @time_left <= 0s }
+table alternatives(finding: Finding) -> (Finding, Finding)? {
+  :physical => (:copied, :absent)
+  :copied   => (:physical, :absent)
+  :absent   => (:physical, :copied)
+  :missing  => none
+}
+
+pub fn Recheck.is_done(self) -> Bool {
+  claim if @is_thorough { result == (@tried == @changes.size) }
+
+  @tried == @changes.size or @time_left <= 0s
+}
 
 pub fn Recheck.step(edit self) {
+  claim @study == old @study and @changes == old @changes and @is_thorough == old @is_thorough
+
   began = Clock.monotonic()
   while not @is_done() and Clock.monotonic() - began < step_time { @try_batch() }
   @suggestions.sort_by(suggestion => suggestion.order())
@@ -111,6 +170,8 @@ fn Recheck.try_batch(edit self) {
 
 // On a very deep tree one try can outlast the time limit, so those still running then are dropped.
 fn Recheck.try_in_time_left(edit self) -> List<Suggestion> {
+  proved require not @is_thorough
+
   (study, began) = (@study, Clock.monotonic())
   batch = @changes[@tried..].first_items(cores.count())
   outcomes = tasks.limit_waits(@time_left, () => tasks.map(batch, change => {
@@ -122,5 +183,11 @@ fn Recheck.try_in_time_left(edit self) -> List<Suggestion> {
 }
 
 fn try_change(study: Study, change: Change) -> Suggestion {
-  Suggestion { change, left: Study.new(study.family.inspection.after(change)).contradictions(none) }
+  claim result.change == change and result.left == contradictions_after(study, change)
+
+  Suggestion { change, left: contradictions_after(study, change) }
+}
+
+pub fn contradictions_after(study: Study, change: Change) -> List<FlawId> {
+  Study.new(study.family.inspection.after(change)).contradictions(none)
 }

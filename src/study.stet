@@ -17,6 +17,8 @@ pub type Study {
   claim are_generations_of(@family, @generations)
 
 pub fn Study.new(take inspection: Inspection) -> Study {
+  claim result.family.inspection == inspection
+
   family = Family.new(inspection)
   traces = family.inspection.flaws.map(flaw => trace_flaw(family, flaw))
   Study { family, traces, generations: count_generations(family, traces) }
