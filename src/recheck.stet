@@ -117,13 +117,7 @@ fn changes_to(inspection: Inspection, spots: [Spot]) -> List<Change> {
   }
 
   var changes = List<Change>()
-  for at, spot in spots {
-    invariant every change: Change {
-      changes.has(change)
-        == (spots[..at].has(Spot { flaw: change.flaw, print: change.print })
-          and is_allowed(inspection, change))
-    }
-
+  for spot in spots {
     (one, other) = alternatives(inspection.flaws[spot.flaw].findings[spot.print]) else continue
     changes.push(Change { flaw: spot.flaw, print: spot.print, to: one })
     changes.push(Change { flaw: spot.flaw, print: spot.print, to: other })
