@@ -467,9 +467,8 @@ test "Enter leaves as many contradictions as the selected row promised" (seed: u
   var sitting = Sitting.new(misread_history(seed))
   _ = sitting.press("r{down.repeat(row % 8)}")
   promised = ui.highlighted_text(sitting.frame()).cut_text("leaves ").1?.words().first()
-  if promised is some(count) {
-    expect sitting.press("\r").contains("Contradictions ({count})")
-  }
+  shown = if promised is some(count) { "Contradictions ({count})" } else { "No suggestions." }
+  expect sitting.press("\r").contains(shown)
 }
 
 test "every page's keys fit 80 columns, when it's narrowed and has corrections" {
