@@ -1,7 +1,7 @@
 # Notes
 
 ## Open questions about the spec
-None.
+- Should Recheck keep to 15 seconds on a small list too? With up to 20 prints and 250 flaws it lists every suggestion however long that takes, which is about 20 seconds for one chain of 20 prints with 25 mistakes.
 
 ## Rules that must always hold
 1. Missing footage never counts as evidence that a flaw is absent.
@@ -38,10 +38,14 @@ None.
 - A "may come from a lost source" warning names one flaw, the one that ends the range latest, and only if nothing else ends it as late.
 - A range counts from the first generation of the print that it may belong under, even if that one has a range too.
 - Prints that are equally near the original share a rank.
-- Narrowing to a scene filters the evidence and the contradictions. The tree still comes from the whole film.
+- Narrowing to a scene filters the evidence, the contradictions and the findings. The tree still comes from the whole film.
 - If a row of the tree doesn't fit, a closed branch's count is left out, and then the name is cut short, so that the rank stays whole.
 - A finding is unsaved if it differs from the file as it was last read or saved, however many corrections led to it.
 - A corrected cell keeps its quotes and spaces. Only its first letter can be a capital, so "COPIED" becomes "Absent". One that's set back to the finding that it was opened with gets its old spelling back.
 - The file has changed if its bytes have, or if it's gone.
+- If the disk fails after the new file has taken the old one's place, the old one is put back. If that fails too, the whole corrected file stays, and the next `w` says that it has changed.
 - The key that cancels the warning about quitting does nothing else, even if it's `w`.
+- Recheck searches only while its page is showing, and lists nothing until it's done. Enter does nothing until then.
+- `1` to `4` work whichever side of the Findings page has the focus.
+- The tree, the scenes and the contradictions show the keys `u` and `w` only when there's something to undo or save.
 - After a correction, the prints that were on show in the tree still are. If a lost source was selected, the selection goes to the lowest one that's above all of its prints, or else to the top.

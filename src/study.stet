@@ -1,4 +1,4 @@
-// Everything that's worked out from an inspection list, once, before the screen opens.
+// Everything that's worked out from an inspection list, when it's opened and after each correction.
 import ./family { Family }
 import ./generations { Generation, are_generations_of, count_generations }
 import ./histories { has_history }
