@@ -35,9 +35,11 @@ pub fn Draft.saved_findings(self, flaw: FlawId) -> [Finding] {
 
 // Setting a finding to what it already is isn't a correction.
 pub fn Draft.correct(edit self, change: Change) {
-  // **A correction leaves the contradictions that Recheck found for it.**
+  // **A correction makes just that change, and leaves the contradictions that Recheck found for
+  // it.**
   claim if (old @study).family.inspection.finding_under(change) != change.to {
     @study.contradictions(none) == contradictions_after((old @study).value, change)
+      and @study.family.inspection == (old @study).family.inspection.after(change)
   }
 
   before = @inspection().finding_under(change)
