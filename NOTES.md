@@ -1,7 +1,7 @@
 # Notes
 
 ## Open questions about the spec
-- Should Recheck keep to 15 seconds on a small list too? With up to 20 prints and 250 flaws it lists every suggestion however long that takes, which is about 20 seconds for one chain of 20 prints with 25 mistakes.
+- Should a comparison also name the flaws that one print has in footage that the other is missing? By rule 1 they're under neither name, and don't decide which is the cleaner. For now it only says how many spots each print is missing.
 
 ## Rules that must always hold
 1. Missing footage never counts as evidence that a flaw is absent.
@@ -14,10 +14,12 @@
 8. A print is never said to maybe belong under one whose copied flaws it demonstrably lacks.
 9. With no missing footage, every generation is exact and has no such warning.
 10. Taking a suggestion leaves exactly the number of contradictions that it promised.
-11. A suggestion changes one finding, never to or from missing, and leaves fewer contradictions than there are now, in the whole film. With up to 20 prints and 250 flaws, every one is listed.
+11. A suggestion changes one finding, never to or from missing, and leaves fewer contradictions than there are now, in the whole film. With up to 20 prints and 250 flaws, every one is listed, however long that takes.
 12. After any corrections and undos, the tree, evidence, ranks and contradictions are those that saving and opening the file again would give.
 13. Saving changes only the corrected cells. Every other byte stays.
 14. Only `w` writes to the file, and only if something is unsaved and the file is as it was last read or saved. A failed save keeps the corrections, and never leaves half a file.
+15. Whichever of two compared prints is the marked one, the same flaws are under each name, and the same print is the cleaner.
+16. Marking and comparing change nothing in the tree, the ranks, the contradictions or the file.
 
 ## Other rules
 - A copy may lack a *physical* flaw of the print above it, since a reel can be scratched after a copy was made from it.
@@ -38,8 +40,8 @@
 - A "may come from a lost source" warning names one flaw, the one that ends the range latest, and only if nothing else ends it as late.
 - A range counts from the first generation of the print that it may belong under, even if that one has a range too.
 - Prints that are equally near the original share a rank.
-- Narrowing to a scene filters the evidence, the contradictions and the findings. The tree still comes from the whole film.
-- If a row of the tree doesn't fit, a closed branch's count is left out, and then the name is cut short, so that the rank stays whole.
+- Narrowing to a scene filters the evidence, a comparison, the contradictions and the findings. The tree still comes from the whole film.
+- If a row of the tree doesn't fit, a closed branch's count is left out, and then the name is cut short, so that the rank and the mark stay whole.
 - A finding is unsaved if it differs from the file as it was last read or saved, however many corrections led to it.
 - A corrected cell keeps its quotes and spaces. Only its first letter can be a capital, so "COPIED" becomes "Absent". One that's set back to the finding that it was opened with gets its old spelling back.
 - The file has changed if its bytes have, or if it's gone.
@@ -49,3 +51,6 @@
 - `1` to `4` work whichever side of the Findings page has the focus.
 - The tree, the scenes and the contradictions show the keys `u` and `w` only when there's something to undo or save.
 - After a correction, the prints that were on show in the tree still are. If a lost source was selected, the selection goes to the lowest one that's above all of its prints, or else to the top.
+- A comparison gives its two prints in the order of the file's columns, whichever is marked.
+- `m` works whichever side of the tree's page has the focus, and on no other page.
+- A marked print that's inside a closed branch stays marked, and is still compared.
