@@ -8,12 +8,13 @@ import ./scenes { Candidate }
 import ./study { Study }
 
 const faint = Style { dim: true }
+const marked_style = Style { color: :magenta, bold: true }
 
 // The width of each level's part of the lines that join the rows.
 const level_width = 3
 
-// With a scene, each print is marked with its rank there.
-pub fn show(study: Study, edit branches: Branches, scene: SceneId?) {
+// With a scene, each print's row has its rank there.
+pub fn show(study: Study, edit branches: Branches, scene: SceneId?, marked: PrintId? = none) {
   ranking = scene.map(chosen => scenes.nearest(study, chosen))
   family = study.family
   rows = branches.rows(family)
@@ -22,8 +23,9 @@ pub fn show(study: Study, edit branches: Branches, scene: SceneId?) {
     row = ui.list("tree", rows.size, before, at => {
       node = rows[at]
       var marks = List<Run>()
-      if ranking is some(candidates) and family.nodes[node].print is some(print) {
-        marks.push(rank_mark(candidates, print))
+      if family.nodes[node].print is some(print) {
+        if ranking is some(candidates) { marks.push(rank_mark(candidates, print)) }
+        if marked == print { marks.push(Run { text: " ◆", style: marked_style }) }
       }
 
       lines = joining_lines(family, node, columns / 2 / level_width)

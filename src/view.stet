@@ -33,6 +33,8 @@ pub data App {
   draft: Draft,
   page: Page = :tree,
   branches: Branches = Branches.new(),
+  // The print that the selected one is compared with. A correction can move a print's node.
+  marked: PrintId? = none,
   // The scene that the tree, the contradictions and the findings are narrowed to.
   scene: SceneId? = none,
   scene_row: Size = 0,
@@ -55,6 +57,15 @@ fn App.narrow(edit self, study: Study, scene: SceneId) {
   (@scene, @contradiction_row, @page) = (scene, 0, :tree)
   @branches.open_all(study.family)
   if scenes.nearest(study, scene).first() is some(best) { @show_print(study, best.print) }
+}
+
+fn App.toggle_mark(edit self, study: Study) {
+  print = study.family.nodes[@branches.selected].print else {
+    @notice = "A surviving print is needed, since a lost source can't be compared."
+    return
+  }
+
+  @marked = if @marked == print { none } else { print }
 }
 
 // Brings the selections up to date after the findings have changed.
@@ -206,10 +217,16 @@ fn message_panel(message: Str) {
 
 fn tree_page(study: Study, edit app: App) {
   ui.row(height: :fill, () => {
-    list_panel("Prints", () => tree_view.show(study, edit app.branches, app.scene))
+    // The help line has no room for this key on 80 columns.
+    list_panel("Prints (m marks one to compare)", () => {
+      tree_view.show(study, edit app.branches, app.scene, app.marked)
+    })
+
     node = app.branches.selected
     text_panel("Evidence", "node {node}", evidence.about_node(study, node, app.scene))
   })
+
+  if ui.is_pressed(:char('m')) { app.toggle_mark(study) }
 }
 
 fn scenes_page(study: Study, edit app: App) {

@@ -508,3 +508,72 @@ test "the Findings page opens on a scene with no flaws" {
   var sitting = Sitting.new(Inspection.new(["A"], ["s1"], []))
   expect sitting.press("s\rf1").contains("No flaws are listed.")
 }
+
+// Moves down the tree from its top, to the row that has this name.
+fn Sitting.select(edit self, name: Str) {
+  _ = @press("\x1b[H")
+  for _ in @app.draft.study.family.nodes {
+    if "{ui.highlighted_text(@frame())} ".contains(" {name} ") { return }
+    _ = @press(down)
+  }
+
+  panic("{name} isn't on show")
+}
+
+fn Sitting.mark(edit self, name: Str) {
+  @select(name)
+  _ = @press("m")
+}
+
+// The rows of the tree that have the mark, from their names on.
+fn Sitting.marked_rows(edit self) -> List<Text> {
+  rows = left_rows(@frame().text()).filter(row => row.contains("◆"))
+  rows.map(row => "{row.replace("▾", "•").replace("▸", "•").cut_text("• ").1 else row}")
+}
+
+test "m marks a print, moves the mark and clears it, and the key is on the screen" {
+  var sitting = Sitting.new(sample())
+  before = sitting.press(down)
+  expect before.contains("m marks one to compare") and sitting.marked_rows().is_empty()
+
+  sitting.mark("Yukon")
+  expect sitting.marked_rows() == ["Yukon fragment ◆"]
+  sitting.mark("Paris")
+  expect sitting.marked_rows() == ["Paris ◆"]
+  expect sitting.press("m") == before
+}
+
+test "on a lost or common source, m only says that a surviving print is needed" {
+  var sitting = Sitting.new(sample())
+  sitting.mark("Paris")
+  sitting.select(each("Common source", "Lost source 1"))
+  expect sitting.press("m").contains("A surviving print is needed")
+  expect sitting.marked_rows() == ["Paris ◆"]
+}
+
+test "m works from the right side too, but not on another page or to cancel quitting" {
+  (keys, is_marked) =
+    each(("\tm", true), ("smt", false), ("cmt", false), ("fmt", false), ("f4tqm", false))
+  var sitting = Sitting.new(sample())
+  _ = sitting.press("{down}{keys}")
+  expect sitting.marked_rows().size == Int(is_marked)
+}
+
+test "the mark follows its print when a correction or an undo moves it" {
+  var sitting = Sitting.new(list_of("apc"))
+  _ = sitting.press("a")
+  sitting.mark("C")
+  before = sitting.app.draft.study.family.places[2]
+  _ = sitting.press("f2t")
+  expect sitting.app.draft.study.family.places[2] != before and sitting.marked_rows() == ["C ◆"]
+  _ = sitting.press("u")
+  expect sitting.marked_rows() == ["C ◆"]
+}
+
+test "a long name hides neither the mark nor the rank" {
+  var sitting = Sitting.new(
+    sheet.parse("flaw,scene,Oslo,Deutsche Kinemathek 16mm copy\nHair,Quay,m,a\nDust,Quay,m,m")
+  )
+  _ = sitting.press("s\rm")
+  expect sitting.marked_rows() == ["Deutsche Kinemath… #1 part ◆"]
+}
