@@ -3,6 +3,7 @@ import io
 import extra/term_ui as ui
 import extra/tui { Style }
 import ./branches { Branches }
+import ./comparison
 import ./contradictions
 import ./draft { Draft }
 import ./evidence
@@ -223,7 +224,15 @@ fn tree_page(study: Study, edit app: App) {
     })
 
     node = app.branches.selected
-    text_panel("Evidence", "node {node}", evidence.about_node(study, node, app.scene))
+    inspection = study.family.inspection
+    if app.marked is some(marked)
+        and study.family.nodes[node].print is some(print)
+        and print != marked {
+      lines = comparison.compare(inspection, marked, print, app.scene).describe(inspection)
+      text_panel("Comparison", "prints {marked} and {print}", lines)
+    } else {
+      text_panel("Evidence", "node {node}", evidence.about_node(study, node, app.scene))
+    }
   })
 
   if ui.is_pressed(:char('m')) { app.toggle_mark(study) }

@@ -577,3 +577,178 @@ test "a long name hides neither the mark nor the rank" {
   _ = sitting.press("s\rm")
   expect sitting.marked_rows() == ["Deutsche Kinemath… #1 part ◆"]
 }
+
+// What the right side says, if it's comparing.
+fn Sitting.comparison(edit self) -> Text? {
+  lines = @frame().text().lines().map(line => "{line}")
+  border = try lines.first_where(line => line.contains("╭ Comparison"))
+  column = border.cut_text("╭ Comparison").0.char_count()
+  rows = lines
+    .filter(line => line.starts_with("│"))
+    .map(line => { line.char_list()[column..].map(char => "{char}").join("") })
+
+  rows.join(" ").replace("│", " ").words().list().join(" ")
+}
+
+fn Sitting.compare(edit self, marked: Str, selected: Str) -> Text? {
+  @mark(marked)
+  @select(selected)
+  @comparison()
+}
+
+fn Sitting.narrow_to(edit self, scene: SceneId) { _ = @press("s\x1b[H{down.repeat(scene)}\r") }
+
+const london_and_canberra = "London is the cleaner. They share 1 flaw. "
+  + "Only in London • Speck by the mast (The storm), copied "
+  + "Only in Canberra • Torn perforation (The storm), copied • Cinch marks (The storm), physical"
+
+test "two prints are compared in a scene, the same whichever is marked" {
+  var sitting = Sitting.new(sample())
+  sitting.narrow_to(2)
+  expect sitting.compare("London", "Canberra") == london_and_canberra
+  expect sitting.compare("Canberra", "London") == london_and_canberra
+}
+
+test "the whole film is compared, and the mark stays when it's narrowed" {
+  var sitting = Sitting.new(sample())
+  _ = sitting.press("a")
+  expect sitting.compare("Rochester", "Canberra")
+    == "Neither is cleaner. They share 9 flaws. "
+      + "Only in Rochester • Punched cue mark (Opening titles), physical "
+      + "Only in Canberra • Cinch marks (The storm), physical"
+
+  sitting.narrow_to(0)
+  expect sitting.marked_rows() == ["Rochester #3 ◆"]
+  sitting.select("Paris")
+  expect sitting.comparison()
+    == "Paris is the cleaner. They share 1 flaw. Only in Paris No flaws. Only in Rochester "
+      + "• Thumbprint on the title card (Opening titles), copied "
+      + "• Punched cue mark (Opening titles), physical"
+}
+
+test "the evidence shows unless two prints are compared, and marking is no correction" {
+  var sitting = Sitting.new(sample())
+  sitting.narrow_to(0)
+  expect sitting.compare("Ohio 16mm", "Canberra")
+    == "Neither is cleaner. They share 2 flaws. "
+      + "Only in Ohio 16mm No flaws. Only in Canberra No flaws."
+
+  sitting.select("Lost source 1")
+  expect sitting.press("").contains("Lost source 1, generation")
+  expect sitting.press("m").contains("A surviving print is needed")
+  expect sitting.marked_rows() == ["Ohio 16mm #4 ◆"]
+
+  sitting.select("Ohio 16mm")
+  expect sitting.press("").contains("Ohio 16mm, generation")
+  expect not sitting.press("m").contains("◆")
+  sitting.select("Canberra")
+  expect sitting.press("").contains("Canberra, generation")
+
+  expect sitting.press("u").contains("There's nothing to undo.")
+  _ = sitting.press("q")
+  expect sitting.session.has_quit()
+}
+
+test "a comparison keeps up with a suggestion that's taken, and with its undoing" {
+  var sitting = Sitting.new(sample())
+  sitting.narrow_to(2)
+  _ = sitting.compare("London", "Canberra")
+  _ = sitting.press("r\rt")
+  expect sitting.marked_rows()[0].starts_with("London")
+  expect ui.highlighted_text(sitting.frame()).contains("Canberra")
+  expect sitting.comparison()
+    == london_and_canberra.replace("• Speck by the mast (The storm), copied", "No flaws.")
+
+  _ = sitting.press("u")
+  expect sitting.comparison() == london_and_canberra
+  expect sitting.marked_rows()[0].starts_with("London")
+}
+
+test "two flaws with one name are compared as two" {
+  var sitting = Sitting.with_file("""
+    flaw,scene,Oslo,Rome,Lima
+    Hair,Quay,a,c,c
+    Stain,Storm,p,a,a
+    Hair,Quay,a,p,a
+    Splice,Storm,a,a,p
+    """)
+  _ = sitting.press("a")
+  whole_film = "Oslo is the cleaner. They share no flaws. Only in Oslo • Stain (Storm), physical "
+    + "Only in Rome • Hair (Quay), copied • Hair (Quay), physical"
+  expect sitting.compare("Oslo", "Rome") == whole_film
+
+  sitting.narrow_to(1)
+  sitting.select("Rome")
+  expect sitting.comparison()
+    == "Rome is the cleaner. They share no flaws. "
+      + "Only in Oslo • Stain (Storm), physical Only in Rome No flaws."
+
+  _ = sitting.press(escape)
+  expect sitting.comparison() == whole_film
+}
+
+test "a print that has lost the scene isn't called cleaner than one that has it" {
+  var sitting = Sitting.new(sample())
+  sitting.narrow_to(2)
+  expect sitting.compare("Paris", "Canberra")
+    == "Neither is cleaner in the footage that both have. They share no flaws. "
+      + "! 5 flaws can't be compared, since Paris is missing that footage. "
+      + "Only in Paris No flaws in the footage that both have. "
+      + "Only in Canberra No flaws in the footage that both have."
+}
+
+test "a marked print is still compared when its branch is closed" {
+  var sitting = Sitting.new(sample())
+  _ = sitting.press("a")
+  open = sitting.compare("London", "Paris")
+  _ = sitting.press("a")
+  expect sitting.marked_rows().is_empty() and open is not none and sitting.comparison() == open
+}
+
+test "a long comparison scrolls to its end, and the next starts at its top" {
+  var sitting = Sitting.new(list_of("{"caa ".repeat(30)}acc"))
+  _ = sitting.press("a")
+  _ = sitting.compare("A", "B")
+  expect not sitting.press("").contains("f31") and sitting.press("\t\x1b[F").contains("f31")
+  expect sitting.press("\t{down}").contains("C is the cleaner.")
+}
+
+// One restorer presses m where the other presses a key that does nothing.
+test "marking changes nothing but the mark and the right side of the tree" (
+  seed: u64,
+  choices: List<u8>,
+) {
+  list = jumbled_list(seed)
+  var marking = Sitting.with_file(text_of(list)), plain = Sitting.new(list)
+  keys = [
+    "m",
+    "m",
+    down,
+    down,
+    up,
+    "a",
+    "\r",
+    "t",
+    "t",
+    "s",
+    "c",
+    "r",
+    "f",
+    "1",
+    "3",
+    "4",
+    "u",
+    escape,
+  ]
+  for choice in choices {
+    key = keys[choice % keys.size]
+    screen = marking.press(key)
+    expected = plain.press(if key == "m" { "x" } else { key })
+    expect marking.listed().replace(" ◆", "") == plain.listed()
+    expect marking.app.page is :tree or screen == expected
+    expect marking.app.draft.inspection().flaws == plain.app.draft.inspection().flaws
+    expect marking.app.draft.unsaved == plain.app.draft.unsaved
+  }
+
+  expect io.read_text("list.csv") == text_of(list)
+}
