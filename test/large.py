@@ -4,6 +4,7 @@
 Each is a real history of 200 prints and 5,000 flaws, in which some findings may be written down
 wrongly. The sound flaws should outvote those, so each contradiction should be a mistake's doing.
 Recheck should have its suggestions in time, and the first should do what it promises.
+Two prints should compare as their columns say.
 """
 import contextlib
 import fcntl
@@ -176,6 +177,26 @@ def take_first_suggestion(rows):
     return count, left
 
 
+def compare_two_prints(rows):
+    """Marks a print that's in a contradiction, and compares it with the last one in the tree."""
+    with running(rows) as (program, keyboard, _):
+        os.write(keyboard, b"c\rma\x1b[F")
+        wait_for(keyboard, rb"cleaner")
+
+        resize(keyboard, 1000, 120)
+        program.send_signal(signal.SIGWINCH)
+        screen = wait_for(keyboard, rb"(?s)Comparison(?=(.*)quit)")[1].decode()
+
+    top, one, under_one, other, under_other = re.split(r"Only in Print (\d+)", screen)
+    words = {"p": "physical", "c": "copied"}
+    for mine, theirs, text in [(int(one), int(other), under_one), (int(other), int(one), under_other)]:
+        own = [(str(flaw), words[row[mine]]) for flaw, row in enumerate(rows) if row[mine] in words and row[theirs] == "a"]
+        assert own and re.findall(r"Flaw (\d+) \(Scene \d+\), (\w+)", text) == own
+
+    shared = sum(row[int(one)] in words and row[int(other)] in words for row in rows)
+    assert f"They share {shared} flaws." in top
+
+
 def with_one_false_flaw(rng, truth):
     """Gives a print with three copies a flaw from another branch, which all four of them lack."""
     copies = [set() for _ in range(PRINTS)]
@@ -210,6 +231,9 @@ for title, prints, findings in [
     assert listed <= allowed, f"wrongly listed: {sorted(listed - allowed)}"
     if prints is leaves:
         assert len(listed) <= MISTAKES, len(listed)
+
+print("Comparing two prints")
+compare_two_prints(rows)
 
 print("Rechecking those mistakes of every kind")
 take_first_suggestion(rows)
