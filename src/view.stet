@@ -61,6 +61,9 @@ fn App.narrow(edit self, study: Study, scene: SceneId) {
 }
 
 fn App.toggle_mark(edit self, study: Study) {
+  // **Marking changes nothing in the tree, the findings, or what can be undone or saved.**
+  claim identical(self, App { ..old self, marked: @marked, notice: @notice })
+
   print = study.family.nodes[@branches.selected].print else {
     @notice = "A surviving print is needed, since a lost source can't be compared."
     return
