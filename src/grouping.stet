@@ -386,6 +386,7 @@ fn tie_bearers(clues: [Clue], open: [Size]) -> graph.UnionFind {
   for done, at in open {
     bearers = clues[at].bearers
     for count, bearer in bearers {
+      // The earlier clues' bearers stay tied.
       invariant every each in open[..done] {
         clues.get(each) is some(clue) and are_tied(tied, clue.bearers[0], clue.bearers)
       }

@@ -79,6 +79,7 @@ pub fn nearest(study: Study, scene: SceneId) -> List<Candidate> {
       every earlier in 0..later { candidates[earlier].print != candidates[later].print }
     }
 
+    // So far, just the prints with some of the scene's footage have been offered.
     invariant every done in 0..print {
       candidates.any(candidate => candidate.print == done)
         == has_footage(inspection.flaws, scene, done)

@@ -284,6 +284,7 @@ proof fn bearers_are_grouped(clues: [Clue], at: Size, parts: [Group]) {
     times_grouped(parts, print) > 0 or allows(clues[at].findings, print, :absent)
   }
 
+  // A print that's in no group isn't a bearer, so it doesn't show the flaw.
   only_bearers_show(clues[at])
 }
 
