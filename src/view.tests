@@ -719,7 +719,7 @@ test "marking changes nothing but the mark and the right side of the tree" (
   choices: List<u8>,
 ) {
   list = jumbled_list(seed)
-  var marking = Sitting.with_file(text_of(list)), plain = Sitting.new(list)
+  var marking = Sitting.with_file(text_of(list)), plain = Sitting.with_file(text_of(list))
   keys = [
     "m",
     "m",
