@@ -53,3 +53,39 @@ This writes a list of 200 prints and 5,000 flaws. A surviving negative gathered 
 - Files that were cut short, doubled, in other encodings, changed while open, reached through a link, or read from a pipe. Each was saved rightly or refused with a reason. A read-only file couldn't be tried, since the review ran as root.
 - 100 runs of 400 random keys and clicks, at sizes from 2 by 2 up. Marking and comparing, scrolling long text, and pasting on the Findings page.
 - Bushy lists of 200 prints and 5,000 flaws with a column shifted by a row, with 1% of findings random, and with much footage missing.
+
+## 2027-01-09, a second review, at 383e044
+One new bug, seen in the built program. The code hasn't changed since the review above, so its two bugs are still open.
+
+### Bug 3: missing footage counts as absent, and lets a misread flaw outvote sound ones
+
+    flaw,scene,Oslo,Rome,Lima,Kyiv
+    Hair 1,Quay,c,a,c,a
+    Hair 2,Quay,c,a,c,a
+    Speck,Quay,c,c,a,a
+    Dust 1,Storm,c,c,m,m
+    Dust 2,Storm,c,c,m,m
+    Dust 3,Storm,c,c,m,m
+    Dust 4,Storm,c,c,m,m
+
+Lima and Kyiv have lost a scene, the Dusts were in the source of all four prints, and one finding of Speck was misread.
+
+**Right:** Oslo and Lima share a lost source, Speck is the one contradiction, and Rome is first for Storm, ahead of Oslo. Two Hairs outvote one Speck. No print is seen to lack a Dust, so the Dusts fit either tree. They side with Speck only if Lima and Kyiv lack them, and SPEC.md says that "missing footage never counts as evidence that a flaw is absent".
+
+**Seen:** Oslo is put with Rome, both Hairs are the contradictions, and Speck isn't listed. Oslo and Rome share first place for Storm, and for Quay, Lima is ahead of the cleaner Rome. No generation has a range. The Hairs lose in the same way if the Dusts' `m`s are `a`s. The tree is right if those are `c`s, or if there are three Dusts or none.
+
+This isn't bug 1, since the Hairs and Speck do clash, and reversing the rows doesn't help. With 100 Dusts, Speck outvotes 10 Hairs. So it does if the Dusts are `m,c,m,m`, in a scene that only Rome has, where they can't link any two prints. Recheck's first suggestion does change Speck.
+
+### More on bug 2
+It also slows Recheck on a small list. In its script, put 19 for 199, 250 for 5000 and 25 for 20, and leave out the missing footage. Recheck then takes 17 seconds for 7 contradictions, and 17 again after a suggestion is taken. A list of that shape with a mistake in most rows took 64. README.md says "up to about 4", or 20 for a chain, and a bushy list took 6 here. The owner has said that a small list may take as long as it needs, so this isn't counted as another bug.
+
+### For the owner to decide
+- **Should a scrap of one print push another, complete and clean, out of first place?** With Oslo, Rome and Scrap, take Hair (Titles) `c,a,a`, Stain (Storm) `c,a,m` and 20 Scratches (Quay) `a,c,m`. For Quay, Rome is first with "20 copied flaws", and Oslo second with "no flaws". Without Scrap's column, Oslo is first. Scrap has none of Quay, but its missing spot makes Oslo "2 to 3", and the end of a range counts before any number of flaws. That's README.md's rule, yet neither the Scenes page nor Oslo's evidence says why it has a range.
+
+### What was tried, and found sound
+- Recheck just past the size at which it tries everything, on 1,868 generated lists whose contradictions came from one misread finding. They had 8 to 30 prints and 60 to 400 flaws. The first suggestion always left 0.
+- About 7,000 lists with one misread finding and no surviving source, where one contradiction is the most that's needed. None had more unless footage was missing, and then 8 had two, so bugs 1 and 3 seem rare in random lists.
+- Opening and browsing 200 prints and 5,000 flaws with no mistakes, in 36 mixes of flat and bushy trees, with 10% to 90% of the footage missing. Each opened in a second or less. Lists of 10 prints and 50,000 flaws, and of 2,000 prints and 200 flaws, took about a second.
+- Two sittings saving one file at the same time, a save that hits a limit on file size and is then repeated, and a hangup or SIGTERM with unsaved corrections. No file was harmed, and a refused save kept its corrections.
+- File names that are very long, aren't UTF-8 or hold an escape. Stray quotes and bare CRs, which are refused with a reason.
+- Every page on 80 columns by 24 rows with long names, Japanese names and a print called "Common source". Enter, and the keys that correct, with the focus on the right.
