@@ -1,4 +1,6 @@
 import ./fixtures { list_of, outline, true_history, misread_history }
+import ./scenes { nearest, rank_of }
+import ./study { Study }
 
 fn tree_of(words: Str) -> Text {
   list = list_of(words)
@@ -91,4 +93,35 @@ test "every print is in the tree once, and below none whose copied flaws it lack
       )
     }
   }
+}
+
+// The names of the flaws that contradict the list's tree.
+fn listed_in(list: Inspection) -> List<Text> {
+  Study.new(list).contradictions(none).map(id => list.flaws[id].name)
+}
+
+fn listed(words: Str) -> List<Text> { listed_in(list_of(words)) }
+
+// The rank of each print that has the last scene, as in "1. B".
+fn last_ranking(words: Str) -> List<Text> {
+  list = list_of(words)
+  candidates = nearest(Study.new(list), list.scenes.size - 1)
+  candidates.map(each => "{rank_of(candidates, each)}. {list.prints[each.print]}")
+}
+
+test "flaws in a scene that two prints have lost don't side with a misread one" {
+  words = "caca caca ccaa / ccmm ccmm ccmm ccmm"
+  expect tree_of(words) == "?(?(A C) B D)" and listed(words) == ["f3"]
+  expect last_ranking(words) == ["1. B", "2. A"]
+  expect listed("ccmm ccmm ccmm ccmm / ccaa caca caca") == ["f5"]
+  expect listed("{"caca ".repeat(10)} ccaa / {"ccmm ".repeat(100)}") == ["f11"]
+  expect listed("caca caca ccaa / mcmm mcmm mcmm mcmm") == ["f3"]
+}
+
+test "they do side with it if those prints are seen to lack them" {
+  expect listed("caca caca ccaa / ccaa ccaa ccaa ccaa") == ["f1", "f2"]
+}
+
+test "nor does lost footage break a tie, which goes to the earlier flaw" {
+  expect listed(each("caca ccaa", "ccaa caca") + each("", " / ccmm ccmm ccmm ccmm")) == ["f2"]
 }
