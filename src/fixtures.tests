@@ -95,6 +95,23 @@ pub fn jumbled_list(seed: u64) -> Inspection {
   inspection_of(reels)
 }
 
+// Four to seven prints, whose flaws are physical nowhere and are much given to conflicts. Some of
+// those are hidden by missing footage, so that no two flaws clash.
+pub fn conflicting_list(seed: u64) -> Inspection {
+  var rng = random.new(seed), reels = List.filled(rng.between(4, 7), List<Finding>())
+  decay = 0.15 * F64(rng.below(4))
+  for _ in 0..rng.between(2, 8) {
+    row = reels.map(_ => if rng.chance(0.45) { Finding.copied } else { Finding.absent })
+    for _ in 0..rng.between(1, 2) {
+      for reel, finding in row {
+        reels[reel].push(if rng.chance(decay) { :missing } else { finding })
+      }
+    }
+  }
+
+  inspection_of(reels)
+}
+
 // One list of each kind.
 pub fn drawn_lists(seed: u64) -> List<Inspection> {
   [true_history(seed), misread_history(seed), jumbled_list(seed)]

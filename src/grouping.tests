@@ -1,4 +1,5 @@
-import ./fixtures { list_of, outline, true_history, misread_history }
+import random
+import ./fixtures { conflicting_list, list_of, outline, true_history, misread_history }
 import ./scenes { nearest, rank_of }
 import ./study { Study }
 
@@ -124,4 +125,33 @@ test "they do side with it if those prints are seen to lack them" {
 
 test "nor does lost footage break a tie, which goes to the earlier flaw" {
   expect listed(each("caca ccaa", "ccaa caca") + each("", " / ccmm ccmm ccmm ccmm")) == ["f2"]
+}
+
+// Adds rows that are all copied or missing, anywhere in the list. Most are modeled on one flaw,
+// with the footage missing wherever that one is absent.
+fn with_dust(edit rng: random.Rng, list: Inspection) -> List<Flaw> {
+  var flaws = copy list.flaws
+  model = rng.choice(list.flaws) else return flaws
+  for _ in 0..rng.between(1, 12) {
+    findings = model.findings.map(finding => {
+      is_shown = if rng.chance(0.1) { rng.chance(0.5) } else { finding is :physical | :copied }
+      if is_shown { Finding.copied } else { Finding.missing }
+    })
+
+    flaws.insert(rng.below(flaws.size + 1), Flaw { name: "dust", scene: 0, findings })
+  }
+
+  flaws
+}
+
+test "flaws that fit either tree never change which flaws are listed" (seed: u64) {
+  var rng = random.new(seed)
+  for list in [conflicting_list(seed), misread_history(seed)] {
+    var flaws = with_dust(edit rng, list)
+    expect listed_in(Inspection.new(list.prints, list.scenes, flaws)) == listed_in(list)
+
+    // They still fit either tree if a print that has no flaws at all is seen to lack them.
+    for edit flaw in flaws { flaw.findings.push(:absent) }
+    expect listed_in(Inspection.new(list.prints + ["clean"], list.scenes, flaws)) == listed_in(list)
+  }
 }
