@@ -20,6 +20,7 @@
 14. Only `w` writes to the file, and only if something is unsaved and the file is as it was last read or saved. A failed save keeps the corrections, and never leaves half a file.
 15. Whichever of two compared prints is the marked one, the same flaws are under each name, and the same print is the cleaner.
 16. Marking and comparing change nothing in the tree, the ranks, the contradictions or the file.
+17. A flaw whose findings are all copied or missing never decides which of two conflicting flaws the tree follows.
 
 ## Other rules
 - A copy may lack a *physical* flaw of the print above it, since a reel can be scratched after a copy was made from it.

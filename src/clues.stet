@@ -1,4 +1,5 @@
 // The flaws that say something about descent, in the form that the search for a tree needs.
+import bitset { BitSet }
 import ./inspection { Finding, Flaw, Inspection, PrintId, lacks_copied_flaw_of }
 import ./spreads { Spread }
 
@@ -116,21 +117,35 @@ pub fn by_trust(clues: [Clue]) -> List<Clue> {
   claim every clue in result { clues.has(clue) }
 
   spreads = clues.map(clue => Spread.new(clue.findings))
-  doubts = spreads.map(spread => doubt(spread, spreads))
+  rivals = rivals_among(spreads)
+  doubts = List.filled_by(clues.size, at => doubt(spreads, rivals, at))
   order = List.filled_by(clues.size, at => at).sorted_by(at => doubts[at])
   order.map(at => clues[at])
 }
 
-// How many clues clash with this one for each that agrees with it, counting itself.
-fn doubt(spread: Spread, everyone: [Spread]) -> F64 {
-  var clashing = 0, agreeing = 0
-  for other in everyone {
-    match spread.relation_to(other) {
-      :clashing => clashing += 1
-      :agreeing => agreeing += 1
-      :neither => {}
+// For each clue, those that it clashes with.
+fn rivals_among(spreads: [Spread]) -> List<BitSet> {
+  var rivals = List.filled(spreads.size, BitSet.new())
+  for later, spread in spreads {
+    for earlier, other in spreads[..later] {
+      if spread.relation_to(other) is :clashing {
+        rivals[later].add(earlier)
+        rivals[earlier].add(later)
+      }
     }
   }
 
-  F64(clashing) / F64(agreeing)
+  rivals
+}
+
+// How many clues clash with this one for each that supports it, counting itself. To support it, a
+// clue has to agree with it and clash with all of its rivals. Missing footage can make a clue agree
+// with one side when it would fit the other just as well.
+fn doubt(spreads: [Spread], rivals: [BitSet], at: Size) -> F64 {
+  rival = rivals[at].last() else return 0.0
+  supporters = rivals[rival].list().filter(other => {
+    spreads[at].relation_to(spreads[other]) is :agreeing and rivals[other].has_all(rivals[at])
+  })
+
+  F64(rivals[at].count()) / F64(supporters.size)
 }

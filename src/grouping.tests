@@ -54,6 +54,12 @@ test "there's no tree for all of some clues that conflict" {
   expect gather(list).size < list.flaws.size or arrange(list, gather(list)) is none
 }
 
+test "flaws aren't worse supported for having different footage missing" {
+  expect listed("ccaaa ccaaa cacam cacaa cacma") == ["f1", "f2"]
+  expect listed("ccaaa ccaaa ccaaa cacam cacaa cacma") == ["f4", "f5", "f6"]
+  expect listed("cacam cacaa cacma ccaaa ccaaa ccaaa") == ["f4", "f5", "f6"]
+}
+
 test "of flaws that conflict, the better supported wins, and then the earlier" {
   expect tree_of("acc cca cca") == "?(?(A B) C)"
   expect tree_of("acc cca") == "?(A ?(B C))"
