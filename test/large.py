@@ -5,6 +5,7 @@ Each is a real history of 200 prints and 5,000 flaws, in which some findings may
 wrongly. The sound flaws should outvote those, so each contradiction should be a mistake's doing.
 Recheck should have its suggestions in time, and the first should do what it promises.
 Two prints should compare as their columns say.
+A negative with many direct copies should open, and take a correction, within 2 seconds.
 """
 import contextlib
 import fcntl
@@ -89,11 +90,12 @@ def prints_with(row, findings):
     return {at for at, finding in enumerate(row) if finding in findings}
 
 
-def wait_for(keyboard, pattern):
+def wait_for(keyboard, pattern, patience=60):
     """Reads the program's output until it matches, and prints how long that took."""
     began, output = time.monotonic(), b""
     while not (found := re.search(pattern, output)):
-        assert select.select([keyboard], [], [], 60)[0], f"it didn't show {pattern}"
+        left = began + patience - time.monotonic()
+        assert left > 0 and select.select([keyboard], [], [], left)[0], f"no {pattern} in {patience} s"
         output += os.read(keyboard, 1 << 16)
     print(f"{time.monotonic() - began:.2f} s until {found[0].decode()}")
     return found
@@ -104,7 +106,7 @@ def resize(keyboard, rows, columns):
 
 
 @contextlib.contextmanager
-def running(rows):
+def running(rows, patience=60):
     """Opens the list, and then quits. Gives the program, its keyboard and the contradictions' count."""
     with open("large.csv", "w") as file:
         print("flaw,scene", *(f"Print {at}" for at in range(len(rows[0]))), sep=",", file=file)
@@ -117,7 +119,7 @@ def running(rows):
     os.close(terminal)
 
     try:
-        yield program, keyboard, int(wait_for(keyboard, rb"Contradictions \((\d+)\)")[1])
+        yield program, keyboard, int(wait_for(keyboard, rb"Contradictions \((\d+)\)", patience)[1])
 
         os.write(keyboard, b"q")
         try:
@@ -211,6 +213,38 @@ def with_one_false_flaw(rng, truth):
     return rows
 
 
+def negative_and_copies(rng):
+    """The last print is a negative, which gathered damage while the others were made from it."""
+    rows = []
+    for flaw in range(FLAWS):
+        first = rng.randrange(PRINTS - 1)
+        row = ["m" if (at + flaw) % 10 == 0 else "c" if at >= first else "a" for at in range(PRINTS - 1)]
+        if flaw % 20 == 0:
+            row[rng.randrange(PRINTS - 1)] = rng.choice("ca")
+        rows.append(row + ["p"])
+    return rows
+
+
+def correct_and_undo(rows):
+    """Does each without a long wait, and returns how many contradictions the list opens with."""
+    with running(rows, patience=2) as (_, keyboard, count):
+        for keys, shown in [(b"f", rb"On each print"), (b"1", rb"1 unsaved finding"), (b"u", rb"Took back")]:
+            os.write(keyboard, keys)
+            wait_for(keyboard, shown, patience=2)
+    return count
+
+
+def prints_under_top(rows):
+    """Returns the top of the tree, and the prints with no copies that are directly under it."""
+    with running(rows) as (program, keyboard, _):
+        resize(keyboard, PRINTS + 40, 120)
+        program.send_signal(signal.SIGWINCH)
+        screen = wait_for(keyboard, rb"(?s)Print(?=(.*\xe2\x94\x94\xe2\x94\x80 .*quit))")
+
+    text = re.sub(r"\x1b\[[\d;]*m", "", screen.string.decode(errors="replace"))
+    return int(re.search(r"│▾ Print (\d+)", text)[1]), {int(at) for at in re.findall(r"│[├└]─ • Print (\d+)", text)}
+
+
 rng = random.Random(1927)
 truth, ancestries, leaves = real_history(rng)
 sources = [at for at in range(PRINTS) if at not in leaves]
@@ -244,3 +278,9 @@ assert count > 1 and left == 0
 
 print("Rechecking the largest list for which every change is tried")
 take_first_suggestion([row[:20] for row in miswritten(rng, truth[:250], range(20), "pca")])
+
+print("A negative with 199 direct copies")
+rows = negative_and_copies(random.Random(1))
+assert correct_and_undo(rows) <= 113
+assert prints_under_top(rows) == (PRINTS - 1, set(range(PRINTS - 1)))
+take_first_suggestion(rows)
