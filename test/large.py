@@ -5,7 +5,8 @@ Each is a real history of 200 prints and 5,000 flaws, in which some findings may
 wrongly. The sound flaws should outvote those, so each contradiction should be a mistake's doing.
 Recheck should have its suggestions in time, and the first should do what it promises.
 Two prints should compare as their columns say.
-A negative with many direct copies should open, and take a correction, within 2 seconds.
+Lists whose flaws are on many prints, such as a negative's direct copies, should open, and take a
+correction, within 2 seconds.
 """
 import contextlib
 import fcntl
@@ -225,10 +226,29 @@ def negative_and_copies(rng):
     return rows
 
 
+def long_lines(rng, line_count, survives, decay):
+    """Splits the prints into lines, in each of which a print has all the flaws of those before it.
+
+    A line is a surviving reel and its direct copies, or else a chain of lost sources.
+    """
+    prints = rng.sample(range(PRINTS), PRINTS)
+    lines = [prints[start::line_count] for start in range(line_count)]
+    rows = []
+    for _ in range(FLAWS):
+        line, row = rng.choice(lines), ["a"] * PRINTS
+        for at in line[rng.randrange(len(line) - 1):]:
+            row[at] = "c"
+        row = ["m" if rng.random() < decay else finding for finding in row]
+        row[line[-1]] = "p" if survives else "c"
+        rows.append(row)
+    return miswritten(rng, rows, [at for line in lines for at in line[:-1]], "ca")
+
+
 def correct_and_undo(rows):
     """Does each without a long wait, and returns how many contradictions the list opens with."""
     with running(rows, patience=2) as (_, keyboard, count):
-        for keys, shown in [(b"f", rb"On each print"), (b"1", rb"1 unsaved finding"), (b"u", rb"Took back")]:
+        change = b"3" if rows[0][0] == "c" else b"2"
+        for keys, shown in [(b"f", rb"On each print"), (change, rb"1 unsaved finding"), (b"u", rb"Took back")]:
             os.write(keyboard, keys)
             wait_for(keyboard, shown, patience=2)
     return count
@@ -284,3 +304,8 @@ rows = negative_and_copies(random.Random(1))
 assert correct_and_undo(rows) <= 113
 assert prints_under_top(rows) == (PRINTS - 1, set(range(PRINTS - 1)))
 take_first_suggestion(rows)
+
+for line_count in [1, 3]:
+    for survives, decay in [(True, 0), (True, 0.3), (True, 0.8), (False, 0), (False, 0.1)]:
+        print(f"Long lines: {line_count}, with {'surviving' if survives else 'lost'} sources and {decay:.0%} missing")
+        assert correct_and_undo(long_lines(rng, line_count, survives, decay)) <= MISTAKES
