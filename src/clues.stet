@@ -1,5 +1,4 @@
 // The flaws that say something about descent, in the form that the search for a tree needs.
-import bitset { BitSet }
 import ./inspection { Finding, Flaw, Inspection, PrintId, lacks_copied_flaw_of }
 import ./spreads { Spread }
 
@@ -9,6 +8,7 @@ pub data Clue {
   holder: PrintId?,
   // The prints that show the flaw in either form.
   bearers: List<PrintId>,
+  spread: Spread,
 } where bearers.size > 0
 
 // Its holder and its bearers are those that its findings give, and some print has it copied.
@@ -109,43 +109,10 @@ fn clue_from(inspection: Inspection, flaw: Flaw) -> Clue? {
   }
 
   if carriers.is_empty() { return none }
-  Clue { findings, holder: holders.first(), bearers: holders + carriers }
-}
-
-// Puts the clues that deserve most trust first, and keeps the list's order among equals.
-pub fn by_trust(clues: [Clue]) -> List<Clue> {
-  claim every clue in result { clues.has(clue) }
-
-  spreads = clues.map(clue => Spread.new(clue.findings))
-  rivals = rivals_among(spreads)
-  doubts = List.filled_by(clues.size, at => doubt(spreads, rivals, at))
-  order = List.filled_by(clues.size, at => at).sorted_by(at => doubts[at])
-  order.map(at => clues[at])
-}
-
-// For each clue, those that it clashes with.
-fn rivals_among(spreads: [Spread]) -> List<BitSet> {
-  var rivals = List.filled(spreads.size, BitSet.new())
-  for later, spread in spreads {
-    for earlier, other in spreads[..later] {
-      if spread.relation_to(other) is :clashing {
-        rivals[later].add(earlier)
-        rivals[earlier].add(later)
-      }
-    }
+  Clue {
+    findings,
+    holder: holders.first(),
+    bearers: holders + carriers,
+    spread: Spread.new(findings),
   }
-
-  rivals
-}
-
-// How many clues clash with this one for each that supports it, counting itself. To support it, a
-// clue has to agree with it and clash with all of its rivals. Missing footage can make a clue agree
-// with one side when it would fit the other just as well.
-fn doubt(spreads: [Spread], rivals: [BitSet], at: Size) -> F64 {
-  rival = rivals[at].last() else return 0.0
-  supporters = rivals[rival].list().filter(other => {
-    spreads[at].relation_to(spreads[other]) is :agreeing and rivals[other].has_all(rivals[at])
-  })
-
-  F64(rivals[at].count()) / F64(supporters.size)
 }

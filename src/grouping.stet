@@ -3,10 +3,11 @@
 // It works from the top down. A flaw that no print of a group lacks can have begun at the head of
 // that group, so it's settled there. The flaws that are left tie the prints into smaller groups,
 // which are the branches. If a group can't be taken apart, no tree explains all of the clues.
-part proofs/grouping_fits, proofs/grouping_succeeds
+part conflicts, proofs/grouping_fits, proofs/grouping_succeeds
 
+import bitset { BitSet }
 import graph
-import ./clues { Clue, are_clues_of, are_coherent, by_trust, gather, is_coherent, is_regular }
+import ./clues { Clue, are_clues_of, are_coherent, gather, is_coherent, is_regular }
 import ./histories { History, flaw_begins_once, flaws_are_inherited, has_history }
 import ./inspection { Finding, Flaw, Inspection, PrintId, lacks_copied_flaw_of }
 import ./trees {
@@ -39,8 +40,8 @@ data Group { prints: List<PrintId>, open: List<Size> }
 
 data Fork { head: PrintId?, branches: List<Group> }
 
-// Returns a tree that explains every clue if there is one. Otherwise it takes the clues in order of
-// trust, and passes over each that conflicts with those already taken.
+// Returns a tree that explains every clue if there is one. Otherwise it follows the clues that
+// win their conflicts.
 pub fn likely_tree(inspection: Inspection) -> List<Node> {
   claim is_one_tree(result) and ends_in_prints(result)
   claim respects_copied_flaws(inspection.flaws, result)
@@ -64,27 +65,8 @@ pub fn likely_tree(inspection: Inspection) -> List<Node> {
     return tree
   }
 
-  var kept = List<Clue>()
-  keep_compatible(inspection, by_trust(clues), edit kept)
-  arrange(inspection, kept) else panic("the clues that were kept have a tree")
-}
-
-// Trying half at a time has the same result as one at a time, and is much quicker when most fit.
-fn keep_compatible(inspection: Inspection, candidates: [Clue], edit kept: List<Clue>) {
-  proved require are_coherent(candidates, inspection.prints.size)
-    and are_coherent(kept, inspection.prints.size)
-  claim are_coherent(kept, inspection.prints.size)
-
-  before = kept.size
-  kept.extend(candidates)
-  if arrange(inspection, kept) is not none { return }
-
-  kept.truncate(before)
-  if candidates.size > 1 {
-    half = candidates.size / 2
-    keep_compatible(inspection, candidates[..half], edit kept)
-    keep_compatible(inspection, candidates[half..], edit kept)
-  }
+  followed = clues_to_follow(inspection, clues).map(at => clues[at])
+  arrange(inspection, followed) else panic("the clues that are followed have a tree")
 }
 
 fn arrange(inspection: Inspection, clues: [Clue]) -> List<Node>? {
@@ -147,6 +129,19 @@ fn grow(inspection: Inspection, clues: [Clue], group: Group) -> List<Node>? {
   }
 
   [top] + below
+}
+
+// Searches as `grow` does, without building the tree. If a group can't be taken apart, it returns
+// that group's open clues, which conflict whatever the other clues say.
+fn find_knot(inspection: Inspection, clues: [Clue], group: Group) -> List<Size>? {
+  proved require has_no_repeats(group.prints) and has_its_bearers(clues, group.prints, group.open)
+
+  fork = find_fork(inspection, clues, group) else return group.open
+  for branch in fork.branches {
+    if branch.open.size > 0 and find_knot(inspection, clues, branch) is some(knot) { return knot }
+  }
+
+  none
 }
 
 // The order of the three tries matters. A print heads a group only if its physical flaws tie that

@@ -1,0 +1,101 @@
+// Decides which clues the tree follows, when no tree explains them all.
+//
+// A clue is known here by its position. If several have the same findings, the first stands for
+// them all.
+part of grouping
+
+type Contest {
+  inspection: read Inspection,
+  clues: [Clue],
+  // For each clue, how many it stands for.
+  weights: List<Size>,
+  // For each clue, those that it clashes with.
+  rivals: List<BitSet>,
+}
+  claim are_coherent(@clues, @inspection.prints.size)
+
+// Returns clues that have a tree, and that wouldn't with any other added.
+fn clues_to_follow(inspection: Inspection, clues: [Clue]) -> List<Size> {
+  proved require are_coherent(clues, inspection.prints.size)
+
+  weights = weights_of(clues)
+  entrants = List.filled_by(clues.size, at => Size(at)).filter(at => weights[at] > 0)
+  contest = Contest { inspection, clues, weights, rivals: rivals_among(clues, entrants) }
+  contest.winners(entrants).list()
+}
+
+fn weights_of(clues: [Clue]) -> List<Size> {
+  var weights = List.filled(clues.size, Size(0)), firsts = Map<List<Finding>, Size>()
+  for at, clue in clues { weights[firsts.get_or_insert(clue.findings, at)] += 1 }
+  weights
+}
+
+fn rivals_among(clues: [Clue], entrants: [Size]) -> List<BitSet> {
+  var rivals = List.filled(clues.size, BitSet.new())
+  for done, later in entrants {
+    for earlier in entrants[..done] {
+      if clues[later].spread.relation_to(clues[earlier].spread) is :clashing {
+        rivals[later].add(earlier)
+        rivals[earlier].add(later)
+      }
+    }
+  }
+
+  rivals
+}
+
+fn Contest.winners(self, entrants: [Size]) -> BitSet {
+  doubts = List.filled_by(@clues.size, at => @doubt(at))
+  order = entrants.sorted_by(at => doubts[at])
+  var followed = BitSet.new()
+  @add_what_fits(order, edit followed)
+  followed
+}
+
+// How many clues clash with this one for each that supports it, counting itself. To support it, a
+// clue has to agree with it and clash with all of its rivals. Missing footage can make a clue agree
+// with one side when it would fit the other just as well.
+fn Contest.doubt(self, at: Size) -> F64 {
+  rival = @rivals[at].last() else return 0.0
+  supporters = @rivals[rival].list().filter(other => {
+    @clues[at].spread.relation_to(@clues[other].spread) is :agreeing
+      and @rivals[other].has_all(@rivals[at])
+  })
+
+  F64(@weight_of(@rivals[at].list())) / F64(@weight_of(supporters))
+}
+
+// Follows each candidate in turn, unless that would leave no tree. Trying half at a time has the
+// same result as one at a time, and is much quicker when most fit.
+fn Contest.add_what_fits(self, candidates: [Size], edit followed: BitSet) {
+  hopefuls = candidates.filter(at => not @rivals[at].has_any(followed))
+  if hopefuls.is_empty() { return }
+
+  all = along_with(followed, hopefuls)
+  if @have_tree(all) {
+    followed = all
+  } else if hopefuls.size > 1 {
+    half = hopefuls.size / 2
+    @add_what_fits(hopefuls[..half], edit followed)
+    @add_what_fits(hopefuls[half..], edit followed)
+  }
+}
+
+// Most conflicts are clashes, which take no search to find.
+fn Contest.have_tree(self, chosen: BitSet) -> Bool {
+  not chosen.list().any(at => @rivals[at].has_any(chosen)) and @knot_in(chosen) is none
+}
+
+fn Contest.knot_in(self, chosen: BitSet) -> List<Size>? {
+  require chosen.list().all(at => at < @clues.size)
+
+  find_knot(@inspection, @clues, Group { prints: @inspection.print_ids(), open: chosen.list() })
+}
+
+fn Contest.weight_of(self, chosen: [Size]) -> Int { chosen.sum(at => Int(@weights[at])) }
+
+fn along_with(chosen: BitSet, more: [Size]) -> BitSet {
+  var all = copy chosen
+  for at in more { all.add(at) }
+  all
+}
