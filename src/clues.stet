@@ -1,15 +1,20 @@
 // The flaws that say something about descent, in the form that the search for a tree needs.
+import bitset { BitSet }
 import ./inspection { Finding, Flaw, Inspection, PrintId, lacks_copied_flaw_of }
 import ./spreads { Spread }
 
-pub data Clue {
-  findings: List<Finding>,
+pub type Clue {
+  pub readonly findings: List<Finding>,
   // The print on which the flaw is physical, if that one survives.
-  holder: PrintId?,
+  pub readonly holder: PrintId?,
   // The prints that show the flaw in either form.
-  bearers: List<PrintId>,
-  spread: Spread,
+  pub readonly bearers: List<PrintId>,
+  pub readonly spread: Spread,
 } where bearers.size > 0
+  claim every print: PrintId {
+    @spread.bearers.has(print) == @bearers.has(print)
+      and @spread.lackers.has(print) == (@findings.get(print) is some(:absent))
+  }
 
 // Its holder and its bearers are those that its findings give, and some print has it copied.
 pub spec fn is_coherent(clue: Clue) -> Bool {
@@ -27,8 +32,12 @@ pub spec fn are_coherent(clues: [Clue], print_count: Size) -> Bool {
   }
 }
 
-pub fn Clue.is_lacked_by_none(self, prints: [PrintId]) -> Bool {
-  prints.all(print => @findings[print] is not :absent)
+pub fn Clue.is_lacked_by_none(self, prints: BitSet) -> Bool {
+  claim result == every print: PrintId {
+    if prints.has(print) { @findings.get(print) is not some(:absent) }
+  }
+
+  not @spread.lackers.has_any(prints)
 }
 
 // A flaw with no holder may have begun on footage that a surviving print has since lost.

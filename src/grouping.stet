@@ -162,7 +162,8 @@ fn find_fork(inspection: Inspection, clues: [Clue], group: Group) -> Fork? {
     }
   }
 
-  open = group.open.filter(at => not suits_lost_head(clues[at], group))
+  prints = BitSet.of(group.prints)
+  open = group.open.filter(at => not suits_lost_head(clues[at], prints))
   parts = split(clues, group.prints, open)
   proof lost_head_deals_with_clues(clues, group, open, parts)
   if parts.size > 1 { return Fork { head: none, branches: parts } }
@@ -185,8 +186,8 @@ fn find_fork(inspection: Inspection, clues: [Clue], group: Group) -> Fork? {
   if open.size < group.open.size { Fork { head: none, branches: parts } } else { none }
 }
 
-fn suits_lost_head(clue: Clue, group: Group) -> Bool {
-  clue.holder is none and clue.is_lacked_by_none(group.prints)
+fn suits_lost_head(clue: Clue, prints: BitSet) -> Bool {
+  clue.holder is none and clue.is_lacked_by_none(prints)
 }
 
 // Returns the copies of `head`, earliest first, or none if it can't head the group. A reel gathers
@@ -234,8 +235,9 @@ fn branches_under(
       later.prints.count_of(print) + times_grouped(branches, print) == group.prints.count_of(print)
     }
 
+    prints = BitSet.of(later.prints)
     open = later.open.filter(at => {
-      not (clues[at].may_begin_on(head) and clues[at].is_lacked_by_none(later.prints))
+      not (clues[at].may_begin_on(head) and clues[at].is_lacked_by_none(prints))
     })
 
     prove if holds_together(clues, later) and can_release_copies(clues, group.open, head) {
@@ -320,7 +322,8 @@ fn sole_late_copy(clues: [Clue], parts: [Group], head: PrintId) -> Size? {
 
   var found = List<Size>()
   for position, part in parts {
-    own = part.open.filter(at => suits_lost_head(clues[at], part))
+    prints = BitSet.of(part.prints)
+    own = part.open.filter(at => suits_lost_head(clues[at], prints))
     if own.size > 0 and own.all(at => clues[at].may_begin_on(head)) { found.push(position) }
   }
 
@@ -377,9 +380,19 @@ fn tie_bearers(clues: [Clue], open: [Size]) -> graph.UnionFind {
 
   claim ties_no_more(clues, open, result)
 
-  var tied = graph.UnionFind.new()
+  // In a long line of copies, nearly every clue's bearers are already within one large set. This
+  // has prints that are known to be in that set, so that those clues take no work.
+  var tied = graph.UnionFind.new(), core = BitSet.new()
   for done, at in open {
-    bearers = clues[at].bearers
+    invariant every each in open[..done] {
+      clues.get(each) is some(clue) and are_tied(tied, clue.bearers[0], clue.bearers)
+    }
+
+    invariant ties_no_more(clues, open, tied) and is_one_set(tied, core)
+
+    (bearers, shown) = (clues[at].bearers, clues[at].spread.bearers)
+    if core.has_all(shown) { continue }
+
     for count, bearer in bearers {
       // The earlier clues' bearers stay tied.
       invariant every each in open[..done] {
@@ -387,8 +400,15 @@ fn tie_bearers(clues: [Clue], open: [Size]) -> graph.UnionFind {
       }
 
       invariant are_tied(tied, bearers[0], bearers[..count]) and ties_no_more(clues, open, tied)
+      invariant is_one_set(tied, core)
 
       _ = tied.union(bearers[0], bearer)
+    }
+
+    if core.has_any(shown) {
+      core.add_all(shown)
+    } else if bearers.size > core.count() {
+      core = shown
     }
   }
 

@@ -2,13 +2,18 @@
 import bitset { BitSet }
 import ./inspection { Finding, PrintId }
 
-pub type Spread { bearers: BitSet, lackers: BitSet }
+pub type Spread { pub readonly bearers: BitSet, pub readonly lackers: BitSet }
 
 // Two flaws that are seen together clash if each is also seen without the other, and agree if
 // neither is. No tree explains both of two that clash.
 pub type Relation = clashing | agreeing | neither
 
 pub fn Spread.new(findings: [Finding]) -> Spread {
+  claim every print: PrintId {
+    result.bearers.has(print) == (findings.get(print) is some(:physical | :copied))
+      and result.lackers.has(print) == (findings.get(print) is some(:absent))
+  }
+
   var bearers = BitSet.new(), lackers = BitSet.new()
   for print, finding in findings {
     if finding is :physical | :copied { bearers.add(print) }

@@ -180,6 +180,16 @@ spec fn are_tied(ties: graph.UnionFind, first: PrintId, prints: [PrintId]) -> Bo
   every print in prints { ties.smallest_in_set(print) == ties.smallest_in_set(first) }
 }
 
+spec fn is_one_set(ties: graph.UnionFind, prints: BitSet) -> Bool {
+  every one: PrintId {
+    every other: PrintId {
+      if prints.has(one) and prints.has(other) {
+        ties.smallest_in_set(one) == ties.smallest_in_set(other)
+      }
+    }
+  }
+}
+
 // Each print is in the part that's kept for its set.
 spec fn are_filed(
   prints: [PrintId],
