@@ -1,4 +1,5 @@
 // What the restorer saw: each flaw, and what each surviving print shows at that spot.
+import bitset { BitSet }
 import ./words { listed }
 
 // A position in an Inspection's `prints`, `flaws` or `scenes`.
@@ -75,11 +76,29 @@ pub fn Inspection.new(
   require prints.size > 0
   require flaws.all(flaw => flaw.findings.size == prints.size and flaw.scene < scenes.size)
 
-  descents = List.filled_by(prints.size, lower => {
-    List.filled_by(prints.size, upper => not flaws.any(flaw => flaw.forbids(lower, upper)))
-  })
-
+  barred = barred_from_below(flaws, prints.size)
+  descents = List.filled_by(prints.size, lower => barred.map(each => not each.has(lower)))
   Inspection { prints, scenes, flaws, descents }
+}
+
+// For each print, those that lack one of its copied flaws.
+fn barred_from_below(flaws: [Flaw], print_count: Size) -> List<BitSet> {
+  proved require every flaw in flaws { flaw.findings.size == print_count }
+  claim result.size == print_count and every upper, barred in result {
+    every lower: PrintId {
+      barred.has(lower) == lacks_copied_flaw_of(flaws, lower, upper)
+    }
+  }
+
+  var barred = List.filled(print_count, BitSet.new())
+  for flaw in flaws {
+    lackers = BitSet.of(flaw.prints_with(:absent) + flaw.prints_with(:physical))
+    for upper, finding in flaw.findings {
+      if finding is :copied { barred[upper].add_all(lackers) }
+    }
+  }
+
+  barred
 }
 
 // The finding that the change would replace.
