@@ -161,3 +161,25 @@ test "flaws that fit either tree never change which flaws are listed" (seed: u64
     expect listed_in(Inspection.new(list.prints + ["clean"], list.scenes, flaws)) == listed_in(list)
   }
 }
+
+test "one flaw doesn't outvote ten, though no two clash, wherever its row is" {
+  var rows: List<Text> = List.filled(5, "cmca") + List.filled(5, "mcac")
+  place = each(0..=10)
+  rows.insert(place, "ccaa")
+  expect tree_of(rows.join(" ")) == "?(?(A C) ?(B D))"
+  expect listed(rows.join(" ")) == ["f{place + 1}"]
+}
+
+test "nor any number, so the clean print is first for its scene" {
+  count = each(5, 125)
+  words = "ccaa / {"cmca ".repeat(count)} / {"mcac ".repeat(count)}"
+  expect listed(words) == ["f1"]
+  expect last_ranking(words) == ["1. C", "2. B", "2. D"]
+}
+
+test "two such mistakes in one list are each found" {
+  words = "cacaaaaa cacaaaaa ccaaaaaa {"ccmmaaaa ".repeat(4)}"
+    + "aaaaccaa {"aaaacmca ".repeat(5)} {"aaaamcac ".repeat(5)}"
+  expect listed(words) == ["f3", "f8"]
+  expect tree_of(words) == "?(?(?(A C) B) D ?(E G) ?(F H))"
+}
