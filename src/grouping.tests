@@ -183,3 +183,73 @@ test "two such mistakes in one list are each found" {
   expect listed(words) == ["f3", "f8"]
   expect tree_of(words) == "?(?(?(A C) B) D ?(E G) ?(F H))"
 }
+
+// A list with no physical flaws, which would have no contradictions but for one of its first rows.
+// Half of its footage is missing, so that its flaws often conflict without clashing.
+fn list_with_one_mistake(edit rng: random.Rng) -> Inspection {
+  prints = List.filled_by(rng.between(4, 6), print => "P{print + 1}")
+  var flaws = List<Flaw>()
+  for at in 0..rng.between(4, 14) {
+    var findings: List<Finding> = [:copied, :copied, :absent]
+    while findings.size < prints.size {
+      findings.push(if rng.chance(0.3) { :absent } else { :missing })
+    }
+
+    rng.shuffle(edit findings)
+    flaws.push(Flaw { name: "f{at + 1}", scene: 0, findings })
+    if at > 0 and not listed_in(Inspection.new(prints, ["s1"], copy flaws[1..])).is_empty() {
+      _ = flaws.pop()
+    }
+  }
+
+  flaws.swap(0, rng.below(min(flaws.size, 3)))
+  Inspection.new(prints, ["s1"], flaws)
+}
+
+// A slow model: takes out each row in turn.
+fn rows_to_blame(list: Inspection) -> List<Text> {
+  var names = List<Text>()
+  for id, flaw in list.flaws {
+    others = list.flaws[..id] + list.flaws[id + 1..]
+    if listed_in(Inspection.new(list.prints, list.scenes, others)).is_empty() {
+      names.push(flaw.name)
+    }
+  }
+
+  names
+}
+
+test "if taking out one row would leave no contradictions, only the last such is listed" (
+  seed: u64,
+) {
+  var rng = random.new(seed)
+  for list in [list_with_one_mistake(edit rng), conflicting_list(seed)] {
+    blamed = rows_to_blame(list)
+    if listed_in(list).size > 0 and blamed.size > 0 {
+      expect listed_in(list) == blamed.last_items(1)
+    }
+  }
+}
+
+// One list of all their prints, each of which lacks the other lists' flaws.
+fn side_by_side(lists: [Inspection]) -> Inspection {
+  prints = List.filled_by(lists.sum(list => list.prints.size), print => "P{print + 1}")
+  var flaws = List<Flaw>(), before = List<Finding>()
+  for list in lists {
+    for flaw in list.flaws {
+      var findings = before + flaw.findings
+      findings.grow_to(prints.size, :absent)
+      flaws.push(Flaw { ..flaw, findings })
+    }
+
+    before.grow_by(list.prints.size, :absent)
+  }
+
+  Inspection.new(prints, ["s1"], flaws)
+}
+
+test "mistakes in different branches each have one flaw listed" (seed: u64) {
+  var rng = random.new(seed), lists = List<Inspection>()
+  for _ in 0..3 { lists.push(list_with_one_mistake(edit rng)) }
+  expect listed_in(side_by_side(lists)).size == lists.count(list => listed_in(list).size > 0)
+}
