@@ -45,6 +45,11 @@ fn rivals_among(clues: [Clue], entrants: [Size]) -> List<BitSet> {
 }
 
 fn Contest.winners(self, entrants: [Size]) -> BitSet {
+  everyone = BitSet.of(entrants)
+  if @culprits(everyone, entrants.filter(at => @weights[at] == 1)).last() is some(latest) {
+    return without(everyone, [latest])
+  }
+
   doubts = List.filled_by(@clues.size, at => @doubt(at))
   order = entrants.sorted_by(at => doubts[at])
   var followed = BitSet.new()
@@ -81,6 +86,16 @@ fn Contest.add_what_fits(self, candidates: [Size], edit followed: BitSet) {
   }
 }
 
+// Returns each suspect without which the other conflicting clues have a tree. If leaving out many
+// isn't enough, none of those is a culprit, so most are cleared together.
+fn Contest.culprits(self, conflicting: BitSet, suspects: [Size]) -> List<Size> {
+  if not @have_tree(without(conflicting, suspects)) { return [] }
+  if suspects.size <= 1 { return copy suspects }
+
+  half = suspects.size / 2
+  @culprits(conflicting, suspects[..half]) + @culprits(conflicting, suspects[half..])
+}
+
 // Most conflicts are clashes, which take no search to find.
 fn Contest.have_tree(self, chosen: BitSet) -> Bool {
   not chosen.list().any(at => @rivals[at].has_any(chosen)) and @knot_in(chosen) is none
@@ -98,4 +113,10 @@ fn along_with(chosen: BitSet, more: [Size]) -> BitSet {
   var all = copy chosen
   for at in more { all.add(at) }
   all
+}
+
+fn without(chosen: BitSet, dropped: [Size]) -> BitSet {
+  var rest = copy chosen
+  for at in dropped { rest.remove(at) }
+  rest
 }
