@@ -40,6 +40,9 @@ pub fn Clue.is_lacked_by_none(self, prints: BitSet) -> Bool {
   not @spread.lackers.has_any(prints)
 }
 
+// No print is seen to lack it, so it can have come from a lost source above them all.
+pub fn Clue.fits_any_tree(self) -> Bool { @holder is none and @spread.lackers.is_empty() }
+
 // A flaw with no holder may have begun on footage that a surviving print has since lost.
 pub fn Clue.may_begin_on(self, print: PrintId) -> Bool {
   if @holder is some(holder) { holder == print } else { @findings[print] is :missing }

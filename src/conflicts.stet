@@ -4,6 +4,10 @@
 // them all.
 part of grouping
 
+// Exchanges get as many searches for a tree as were made before them, and this many more. On a list
+// that's mostly conflicts, trying them all would take hundreds of times as long as the rest.
+const spare_searches = 200
+
 type Contest {
   inspection: read Inspection,
   clues: [Clue],
@@ -11,6 +15,7 @@ type Contest {
   weights: List<Size>,
   // For each clue, those that it clashes with.
   rivals: List<BitSet>,
+  searches: Size = 0,
 }
   claim are_coherent(@clues, @inspection.prints.size)
 
@@ -19,9 +24,12 @@ fn clues_to_follow(inspection: Inspection, clues: [Clue]) -> List<Size> {
   proved require are_coherent(clues, inspection.prints.size)
 
   weights = weights_of(clues)
-  entrants = List.filled_by(clues.size, at => Size(at)).filter(at => weights[at] > 0)
-  contest = Contest { inspection, clues, weights, rivals: rivals_among(clues, entrants) }
-  contest.winners(entrants).list()
+  distinct = List.filled_by(clues.size, at => Size(at)).filter(at => weights[at] > 0)
+
+  // Those that fit any tree stay out, so that they can't even change how many searches are left.
+  entrants = distinct.filter(at => not clues[at].fits_any_tree())
+  var contest = Contest { inspection, clues, weights, rivals: rivals_among(clues, entrants) }
+  contest.winners(entrants).list() + distinct.filter(at => clues[at].fits_any_tree())
 }
 
 fn weights_of(clues: [Clue]) -> List<Size> {
@@ -44,7 +52,7 @@ fn rivals_among(clues: [Clue], entrants: [Size]) -> List<BitSet> {
   rivals
 }
 
-fn Contest.winners(self, entrants: [Size]) -> BitSet {
+fn Contest.winners(edit self, entrants: [Size]) -> BitSet {
   everyone = BitSet.of(entrants)
   if @culprits(everyone, entrants.filter(at => @weights[at] == 1)).last() is some(latest) {
     return without(everyone, [latest])
@@ -54,6 +62,9 @@ fn Contest.winners(self, entrants: [Size]) -> BitSet {
   order = entrants.sorted_by(at => doubts[at])
   var followed = BitSet.new()
   @add_what_fits(order, edit followed)
+
+  limit = 2 * @searches + spare_searches
+  while @make_exchanges(order, edit followed, limit) { @add_what_fits(order, edit followed) }
   followed
 }
 
@@ -72,8 +83,8 @@ fn Contest.doubt(self, at: Size) -> F64 {
 
 // Follows each candidate in turn, unless that would leave no tree. Trying half at a time has the
 // same result as one at a time, and is much quicker when most fit.
-fn Contest.add_what_fits(self, candidates: [Size], edit followed: BitSet) {
-  hopefuls = candidates.filter(at => not @rivals[at].has_any(followed))
+fn Contest.add_what_fits(edit self, candidates: [Size], edit followed: BitSet) {
+  hopefuls = candidates.filter(at => not followed.has(at) and not @rivals[at].has_any(followed))
   if hopefuls.is_empty() { return }
 
   all = along_with(followed, hopefuls)
@@ -86,9 +97,42 @@ fn Contest.add_what_fits(self, candidates: [Size], edit followed: BitSet) {
   }
 }
 
+// Drops a clue for a greater number that it alone keeps out, and returns whether it did so for any.
+// The order of trust can't see to that, since clues can conflict though no two of them clash.
+fn Contest.make_exchanges(edit self, order: [Size], edit followed: BitSet, limit: Int) -> Bool {
+  var kept_out_by = Map<Size, List<Size>>(), has_changed = false
+  for hopeful in order {
+    if @searches >= limit { break }
+    if followed.has(hopeful) or @rivals[hopeful].count_shared(followed) > 1 { continue }
+    knot = @knot_in(along_with(followed, [hopeful])) else {
+      followed.add(hopeful)  // An earlier exchange has made room for it.
+      continue
+    }
+
+    for _, culprit in reverse @culprits(BitSet.of(knot), knot.filter(at => at != hopeful)) {
+      edit kept_out = kept_out_by.get_or_insert(culprit, [])
+      kept_out.push(hopeful)
+      followed = @exchanged(followed, culprit, kept_out) else continue
+      has_changed = true
+      break
+    }
+  }
+
+  has_changed
+}
+
+// Returns none unless more clues would be followed than are now.
+fn Contest.exchanged(edit self, followed: BitSet, culprit: Size, kept_out: [Size]) -> BitSet? {
+  if @weight_of(kept_out) <= @weights[culprit] { return none }
+
+  var after = without(followed, [culprit])
+  @add_what_fits(kept_out, edit after)
+  if @weight_of(after.list()) > @weight_of(followed.list()) { after } else { none }
+}
+
 // Returns each suspect without which the other conflicting clues have a tree. If leaving out many
 // isn't enough, none of those is a culprit, so most are cleared together.
-fn Contest.culprits(self, conflicting: BitSet, suspects: [Size]) -> List<Size> {
+fn Contest.culprits(edit self, conflicting: BitSet, suspects: [Size]) -> List<Size> {
   if not @have_tree(without(conflicting, suspects)) { return [] }
   if suspects.size <= 1 { return copy suspects }
 
@@ -97,13 +141,14 @@ fn Contest.culprits(self, conflicting: BitSet, suspects: [Size]) -> List<Size> {
 }
 
 // Most conflicts are clashes, which take no search to find.
-fn Contest.have_tree(self, chosen: BitSet) -> Bool {
+fn Contest.have_tree(edit self, chosen: BitSet) -> Bool {
   not chosen.list().any(at => @rivals[at].has_any(chosen)) and @knot_in(chosen) is none
 }
 
-fn Contest.knot_in(self, chosen: BitSet) -> List<Size>? {
+fn Contest.knot_in(edit self, chosen: BitSet) -> List<Size>? {
   require chosen.list().all(at => at < @clues.size)
 
+  @searches += 1
   find_knot(@inspection, @clues, Group { prints: @inspection.print_ids(), open: chosen.list() })
 }
 

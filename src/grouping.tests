@@ -177,6 +177,10 @@ test "nor any number, so the clean print is first for its scene" {
   expect last_ranking(words) == ["1. C", "2. B", "2. D"]
 }
 
+test "nor does a mistake that was made twice" {
+  expect listed("ccaa ccaa {"cmca mcac ".repeat(3)}") == ["f1", "f2"]
+}
+
 test "two such mistakes in one list are each found" {
   words = "cacaaaaa cacaaaaa ccaaaaaa {"ccmmaaaa ".repeat(4)}"
     + "aaaaccaa {"aaaacmca ".repeat(5)} {"aaaamcac ".repeat(5)}"
