@@ -1,4 +1,4 @@
-import ./fixtures { list_of }
+import ./fixtures { list_of, sample }
 
 fn about(name: Str, words: Str) -> List<Line> {
   study = Study.new(list_of(words))
@@ -71,4 +71,50 @@ test "a reel that may have had a flaw from a lost source says which" {
   expect lines[2] == :warning(
     "It may come from a lost source that had f2 (s2). The footage that would tell is missing."
   )
+}
+
+// The warnings that come before the first heading.
+fn reasons(study: Study, node: NodeId, scene: SceneId?) -> List<Text> {
+  lines = about_node(study, node, scene)
+  end = lines.find_where(line => line is :heading(_)) else lines.size
+  lines[..end].filter_map(line => if line is :warning(text) { copy text } else { none })
+}
+
+fn follows_from(name: Str) -> Text {
+  "Its range follows from {name}, whose place is left open by missing footage."
+}
+
+test "a clean print whose range comes from above says so, even when narrowed to a scene" {
+  study = Study.new(list_of("caa / cam / {"acm ".repeat(20)}"))
+  (family, scene) = (study.family, each(none, some(SceneId(2))))
+  expect about_node(study, family.places[0], scene)[0] == :title("A, generation 2 to 3")
+  expect reasons(study, family.places[0], scene) == [follows_from("Lost source 1")]
+  expect reasons(study, family.places[1], scene) == []
+
+  for node in [1, family.places[2]] {
+    [own] = reasons(study, node, scene) else panic("it should have one warning")
+    expect own.starts_with("It may")
+  }
+}
+
+test "the sample's ranges follow from two lost sources" {
+  study = Study.new(sample())
+  var followers = List<Text>()
+  for node in 0..study.family.nodes.size {
+    for reason in reasons(study, node, none) {
+      if reason.strip_prefix("Its range follows from ") is some(rest) {
+        followers.push("{study.family.name(node)}: {rest.cut(',').0}")
+      }
+    }
+  }
+
+  expect followers == [
+    "London: Lost source 1",
+    "Rochester: Lost source 1",
+    "Canberra: Lost source 1",
+    "Wellington: Lost source 1",
+    "Amsterdam: Lost source 2",
+    "Lost source 3: Lost source 2",
+    "Prague: Lost source 2",
+  ]
 }
