@@ -8,6 +8,11 @@ import ./words { listed }
 
 // With a scene, it lists only that scene's flaws.
 pub fn about_node(study: Study, node: NodeId, scene: SceneId?) -> List<Line> {
+  // **A range has a reason, straight after the title and the summary, whatever the scene.**
+  claim if study.generations[node].least < study.generations[node].most {
+    result.get(2) is some(:warning(_))
+  }
+
   family = study.family
   var began = List<Line>(), inherited = List<Line>()
   for id, flaw in family.inspection.flaws {

@@ -1,4 +1,4 @@
-import ./fixtures { list_of, sample }
+import ./fixtures { drawn_lists, list_of, sample }
 
 fn about(name: Str, words: Str) -> List<Line> {
   study = Study.new(list_of(words))
@@ -117,4 +117,23 @@ test "the sample's ranges follow from two lost sources" {
     "Lost source 3: Lost source 2",
     "Prague: Lost source 2",
   ]
+}
+
+test "each range has its own warning, or names the nearest above it that has one" (seed: u64) {
+  for list in drawn_lists(seed) {
+    study = Study.new(list)
+    var warned = List<NodeId>()
+    for node, generation in study.generations {
+      given = reasons(study, node, none)
+      expect reasons(study, node, some(1)) == given
+      if generation.least == generation.most {
+        expect given == []
+      } else if given.size > 0 and given.all(reason => reason.starts_with("It may")) {
+        warned.push(node)
+      } else {
+        nearest = study.family.ancestors[node].filter(above => warned.has(above)).max()
+        expect nearest is some(above) and given == [follows_from(study.family.name(above))]
+      }
+    }
+  }
 }
