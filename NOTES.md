@@ -22,6 +22,7 @@
 16. Marking and comparing change nothing in the tree, the ranks, the contradictions or the file.
 17. A flaw whose findings are all copied or missing never decides which of two conflicting flaws the tree follows.
 18. In a list with no physical flaws, if taking out one row would leave no contradictions, at most one flaw is listed.
+19. The evidence gives a reason for every range.
 
 ## Other rules
 - A copy may lack a *physical* flaw of the print above it, since a reel can be scratched after a copy was made from it.

@@ -1,5 +1,6 @@
 // Says in words why a node is where it is in the tree.
 import ./family { Family, NodeId }
+import ./generations { range_source }
 import ./inspection { Flaw, FlawId, Inspection, PrintId, SceneId }
 import ./origins { Origin }
 import ./prose { Line, add_section }
@@ -43,6 +44,13 @@ pub fn about_node(study: Study, node: NodeId, scene: SceneId?) -> List<Line> {
       :warning(
         "It may come from a lost source that had {flaw}. The footage that would tell is missing."
       )
+    )
+  }
+
+  if range_source(family, study.generations, node) is some(source) {
+    name = family.name(source)
+    lines.push(
+      :warning("Its range follows from {name}, whose place is left open by missing footage.")
     )
   }
 

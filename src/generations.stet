@@ -24,6 +24,8 @@ pub fn Generation.label(self) -> Text {
   if @least == @most { "generation {@least}" } else { "generation {@least} to {@most}" }
 }
 
+fn Generation.has_warning(self) -> Bool { @maybe_under.size > 0 or @maybe_had is not none }
+
 // A flaw that fits the tree and was passed on.
 data Mark { flaw: FlawId, origin: Origin, spread: Spread }
 
@@ -290,6 +292,26 @@ pub fn count_generations(family: Family, traces: [Trace]) -> List<Generation> {
   }
 
   generations
+}
+
+// For a node that has a range and no warning of its own, the nearest above it that has one.
+pub fn range_source(family: Family, generations: [Generation], node: NodeId) -> NodeId? {
+  require node < family.nodes.size
+  proved require are_generations_of(family, generations)
+  claim (result is not none)
+    == (generations[node].least < generations[node].most and not generations[node].has_warning())
+  claim if result is some(source) {
+    is_above(family.nodes, source, node)
+      and generations[source].has_warning()
+      and every between in source + 1..node {
+        not (is_above(family.nodes, between, node) and generations[between].has_warning())
+      }
+  }
+
+  generation = generations[node]
+  if generation.least == generation.most or generation.has_warning() { return none }
+  proof range_begins_at_a_warning(family, generations, node)
+  family.ancestors[node].last_where(above => generations[above].has_warning())
 }
 
 fn marks_by_source(family: Family, traces: [Trace]) -> List<List<Mark>> {

@@ -87,6 +87,20 @@ proof fn parent_is_one_higher(family: Family, node: NodeId, parent: NodeId) {
   }
 }
 
+// A node with no warning has a range only if its parent does.
+proof fn range_begins_at_a_warning(family: Family, generations: [Generation], node: NodeId) {
+  require are_generations_of(family, generations), node < family.nodes.size
+  require generations[node].least < generations[node].most
+  decreases node
+  claim generations[node].has_warning()
+    or any above in family.ancestors[node] { generations[above].has_warning() }
+
+  if family.ancestors[node].last() is some(parent) and not generations[node].has_warning() {
+    parent_is_one_higher(family, node, parent)
+    range_begins_at_a_warning(family, generations, parent)
+  }
+}
+
 // The lists differ only where one print's missing findings are read as copied.
 spec fn only_fills_gaps(flaws: [Flaw], reread: [Flaw], filled: Int) -> Bool {
   reread.size == flaws.size and every id, flaw in flaws {
