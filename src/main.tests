@@ -7,6 +7,7 @@ fn disk_with_lists() -> FakeDisk {
   var disk = FakeDisk.new()
   disk.write_file("list.csv", "flaw,scene,Oslo,Rome\nHair,Quay,physical,copied\n")
   disk.write_file("typo.csv", "flaw,scene,Oslo\nHair,Quay,coped\n")
+  disk.write_file("name.csv", "flaw,scene,Oslo,Lost source 1,Lima\nHair,Quay,c,c,a\n")
   disk
 }
 
@@ -63,6 +64,12 @@ test "a list with a mistake is refused before the screen opens" {
   Env.arguments = ["typo.csv"]
   expect main() == 1 and Stdout.out.is_empty()
   expect Log.lines.any(line => line.contains(`line 2: Oslo has "coped"`))
+}
+
+test "so is one in which a print has a supposed source's name" {
+  Env.arguments = ["name.csv"]
+  expect main() == 1 and Stdout.out.is_empty()
+  expect Log.lines.any(line => line.contains("Lost source 1"))
 }
 
 test "it says so if the list isn't there" {

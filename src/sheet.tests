@@ -47,6 +47,22 @@ test "a mistake in the header is named" {
   expect complaint("flaw,scene,Oslo\n") == "no flaws are listed"
 }
 
+fn complaint_about_print(name: Str) -> Text {
+  complaint("flaw,scene,Oslo,{name},Lima\nHair,Quay,c,c,a\n")
+}
+
+test "a print can't have a supposed source's name" {
+  name =
+    each("Lost source 1", "lost source 12", "COMMON SOURCE", "Lost source 99999999999999999999")
+  expect complaint_about_print(name)
+    == "the print called {name} needs another name, since such names are kept for supposed sources"
+}
+
+test "a name that's only like a supposed source's is fine" {
+  name = each("Lost source", "Lost source reel", "Lost source 1b", "Common source 2", "Source 1")
+  expect complaint_about_print(name) == "none"
+}
+
 test "a mistake in a row is given with its line" {
   expect complaint("flaw,scene,Oslo\nHair,,c\n") == "line 2 needs both a flaw and a scene"
   expect complaint("flaw,scene,Oslo\nHair,Quay,yes\n").starts_with(`line 2: Oslo has "yes"`)
