@@ -1,4 +1,6 @@
 import random
+import ./family { Family }
+import ./fixtures { drawn_lists }
 import ./inspection { Change }
 
 fn complaint(text: Str) -> Text {
@@ -61,6 +63,19 @@ test "a print can't have a supposed source's name" {
 test "a name that's only like a supposed source's is fine" {
   name = each("Lost source", "Lost source reel", "Lost source 1b", "Common source 2", "Source 1")
   expect complaint_about_print(name) == "none"
+}
+
+test "no print can be added with a name that's already in the tree" (seed: u64) {
+  for list in drawn_lists(seed) {
+    family = Family.new(list)
+    for node in 0..family.nodes.size {
+      name = family.name(node)
+      for spelling in [name, name.upper_ascii(), " {name.replace(" ", "  ")} "] {
+        header = "flaw,scene,{list.prints.join(",")},{spelling}"
+        expect complaint("{header}\nHair,Quay{",a".repeat(list.prints.size + 1)}") != "none"
+      }
+    }
+  }
 }
 
 test "a mistake in a row is given with its line" {
