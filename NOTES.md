@@ -29,6 +29,7 @@
 - A print on which a flaw is physical lacks the copied flaw, so it's never below one that has it copied.
 - An empty cell is refused, since it could mean absent or missing. A list with any mistake is refused whole, with its line or column, and exit code 1.
 - Findings, print names and scene names ignore case. Two prints can't share a name, but two flaws can.
+- In a print's name, "Lost source" and a number means a space and then only digits. So "Lost source 1b" is allowed.
 - Cells may be separated by commas, semicolons, tabs or bars, whichever the first row has after "flaw". Empty rows are skipped.
 - Scenes are listed in the order in which the file first names them.
 - A scene is known only by its listed flaws. A print has the whole scene if none of them is missing there.

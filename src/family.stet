@@ -1,4 +1,5 @@
 // The likely family tree of an inspection's prints, and how to get around in it.
+import unicode
 import ./grouping
 import ./histories { has_history }
 import ./inspection { Flaw, Finding, Inspection, PrintId, lacks_copied_flaw_of }
@@ -154,4 +155,11 @@ pub fn Family.name(self, node: NodeId) -> Text {
   if @nodes[node].print is some(print) { return @inspection.prints[print] }
   if node == 0 { return "Common source" }
   "Lost source {@nodes[1..node + 1].count(each => each.print is none)}"
+}
+
+// Whether some tree could give this name to a lost source, ignoring case.
+pub fn is_supposed_source_name(name: Str) -> Bool {
+  key = unicode.name_key(name)
+  number = key.strip_prefix("lost source ") else return key == "common source"
+  number.bytes.all(byte => byte.is_digit())
 }

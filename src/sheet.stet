@@ -3,6 +3,7 @@
 import csv
 import printf
 import unicode
+import ./family { is_supposed_source_name }
 import ./inspection { Finding, Flaw, Inspection }
 
 // The flaw's name and its scene come before the prints.
@@ -15,6 +16,7 @@ pub type Mistake =
   | bad_header
   | unnamed_print(column: Size)
   | repeated_print(name: Text)
+  | reserved_name(name: Text)
   | no_flaws
   | wrong_length(line: Size, cells: Size, expected: Size)
   | unnamed_flaw(line: Size)
@@ -26,6 +28,8 @@ pub fn Mistake.message(self) -> Text {
     :bad_header => "the first row has to be flaw, scene and then the name of each print"
     :unnamed_print(column) => "the print in column {column} has no name"
     :repeated_print(name) => "two prints are called {name}"
+    :reserved_name(name) =>
+      "the print called {name} needs another name, since such names are kept for supposed sources"
     :no_flaws => "no flaws are listed"
     :wrong_length(line, cells, expected) =>
       "line {line} has {cells.with_noun("cell", "cells")}, but the first row has {expected}"
@@ -138,6 +142,7 @@ fn print_names(header: [Text]) -> List<Text> {
   for column in leading_columns..header.size {
     name = header[column]
     if name.is_empty() { fail Mistake.unnamed_print(column + 1) }
+    if is_supposed_source_name(name) { fail Mistake.reserved_name(name) }
     if not seen.add(unicode.name_key(name)) { fail Mistake.repeated_print(name) }
   }
 
