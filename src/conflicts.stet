@@ -146,10 +146,11 @@ fn Contest.have_tree(edit self, chosen: BitSet) -> Bool {
 }
 
 fn Contest.knot_in(edit self, chosen: BitSet) -> List<Size>? {
-  require chosen.list().all(at => at < @clues.size)
+  open = chosen.list()
+  if open.any(at => at >= @clues.size) { panic("only clues are chosen") }
 
   @searches += 1
-  find_knot(@inspection, @clues, Group { prints: @inspection.print_ids(), open: chosen.list() })
+  find_knot(@inspection, @clues, Group { prints: @inspection.print_ids(), open })
 }
 
 fn Contest.weight_of(self, chosen: [Size]) -> Int { chosen.sum(at => Int(@weights[at])) }
