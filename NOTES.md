@@ -1,7 +1,7 @@
 # Notes
 
 ## Open questions about the spec
-- Should a comparison also name the flaws that one print has in footage that the other is missing? By rule 1 they're under neither name, and don't decide which is the cleaner. For now it only says how many spots each print is missing.
+None.
 
 ## Rules that must always hold
 1. Missing footage never counts as evidence that a flaw is absent.
@@ -43,6 +43,7 @@
 - A flaw that no print lacks, in the branch that holds both a print and the flaw's origin, widens no range, since it could have come from the head of that branch.
 - A "may come from a lost source" warning names one flaw, the one that ends the range latest, and only if nothing else ends it as late.
 - A range counts from the first generation of the print that it may belong under, even if that one has a range too.
+- The evidence says where a range follows from only if it has no warning of its own, even if part of its range comes from above.
 - Prints that are equally near the original share a rank.
 - Narrowing to a scene filters the evidence, a comparison, the contradictions and the findings. The tree still comes from the whole film.
 - If a row of the tree doesn't fit, a closed branch's count is left out, and then the name is cut short, so that the rank and the mark stay whole.
