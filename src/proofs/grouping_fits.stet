@@ -343,6 +343,7 @@ proof fn branch_follows_clue(
   }
 
   if branch.open.has(at) {
+    // The clue's bearers are all in this branch, so the earlier ones don't show it.
     only_bearers_show(clues[at])
     neighbors_change_nothing(below, tree, [], findings)
   } else {
@@ -382,6 +383,7 @@ proof fn head_completes_clue(clues: [Clue], at: Size, fork: Fork, top: Node, bel
   claim explains([top] + below, findings)
 
   if is_open_in(fork.branches, at) {
+    // The clue's bearers are all in the branches, so the head doesn't show it.
     bearers_are_grouped(clues, at, fork.branches)
     neighbors_change_nothing([top], below, [], findings)
   }
