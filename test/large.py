@@ -259,7 +259,7 @@ def prints_under_top(rows):
     with running(rows) as (program, keyboard, _):
         resize(keyboard, PRINTS + 40, 120)
         program.send_signal(signal.SIGWINCH)
-        screen = wait_for(keyboard, rb"(?s)Print(?=(.*\xe2\x94\x94\xe2\x94\x80 .*quit))")
+        screen = wait_for(keyboard, "(?s)Print(?=.*└─ .*quit)".encode())
 
     text = re.sub(r"\x1b\[[\d;]*m", "", screen.string.decode(errors="replace"))
     return int(re.search(r"│▾ Print (\d+)", text)[1]), {int(at) for at in re.findall(r"│[├└]─ • Print (\d+)", text)}
