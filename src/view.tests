@@ -8,14 +8,9 @@ import ./fixtures {
 import ./inspection { Inspection }
 import ./list_file { ListFile }
 import ./sheet
+import ./sitting { Screen, Sitting, down, end, escape, left, right, up }
 
 with Fs, Disk, FileInfo, FileControl = FakeDisk.new()
-
-const up = "\x1b[A"
-const down = "\x1b[B"
-const right = "\x1b[C"
-const left = "\x1b[D"
-const escape = "\x1b"
 
 fn app_for(list: Inspection) -> App { App { draft: draft_of(list) } }
 
@@ -232,30 +227,11 @@ test "no keys or clicks break the screen, at any size" (
   }
 }
 
-// A restorer at a terminal of 80 columns by 24 rows.
-type Sitting { app: App, session: ui.Session }
-
-fn Sitting.new(list: Inspection) -> Sitting {
-  Sitting { app: app_for(list), session: ui.Session.new((80, 24)) }
-}
-
-fn Sitting.with_file(text: Str) -> Sitting {
-  Sitting { app: App { draft: opened(text) }, session: ui.Session.new((80, 24)) }
-}
-
-fn Sitting.frame(edit self) -> Frame { render(edit @app, edit @session) }
-
-// Returns the screen after the keys, with each run of spaces and borders as one space.
-fn Sitting.press(edit self, keys: Str) -> Text {
-  @session.send_keys(keys, uses_alt: false)
-  @frame().text().replace("│", " ").replace("┃", " ").words().list().join(" ")
-}
-
 test "f shows each print's finding for the selected flaw, and the keys that change it" {
   var sitting = Sitting.new(sample())
   screen = sitting.press("f{down.repeat(3)}")
-  expect screen.contains("Paris absent") and screen.contains("Rochester physical")
-  expect screen.contains("1 physical 2 copied 3 absent 4 missing u undo w save")
+  expect screen.says("Paris absent") and screen.says("Rochester physical")
+  expect screen.says("1 physical 2 copied 3 absent 4 missing u undo w save")
 }
 
 test "1 to 4 set the selected print's finding, which is marked with what the file says" {
@@ -267,35 +243,37 @@ test "1 to 4 set the selected print's finding, which is marked with what the fil
   )
   var sitting = Sitting.new(sample())
   screen = sitting.press("f\t{down}{key}")
-  expect screen.contains(shown) and screen.contains("Paris copied")
-  expect screen.contains("* Hair in the gate") == (key != "2")
+  expect screen.says(shown) and screen.says("Paris copied")
+  expect screen.says("* Hair in the gate") == (key != "2")
 }
 
 test "the other pages don't take those keys" {
   var sitting = Sitting.new(sample())
-  expect not sitting.press("{each("t", "s", "c", "r")}1").contains("unsaved")
+  expect not sitting.press("{each("t", "s", "c", "r")}1").says("unsaved")
 }
 
 test "every page says how many findings are unsaved" {
   var sitting = Sitting.new(sample())
-  expect sitting.press("f4{down}4{each(Page.all).key}").contains("2 unsaved findings")
+  expect sitting.press("f4{down}4{each(Page.all).key}").says("2 unsaved findings")
 }
 
 test "corrections in a narrowed film move its ranks, and keep its scene and selected print" {
   var sitting = Sitting.new(sample())
   narrowed = sitting.press("s\r")
-  expect narrowed.contains("Paris #1") and narrowed.contains("London #2")
-  expect sitting.press("f").count("(Opening") == 3 and not sitting.press("").contains("Tramline")
+  expect narrowed.says("Paris #1") and narrowed.says("London #2")
+
+  findings = sitting.press("f")
+  expect findings.words().count("(Opening") == 3 and not findings.says("Tramline")
 
   moved = sitting.press("4t")
-  expect moved.contains("Narrowed to Opening titles") and moved.contains("London #1")
-  expect ui.highlighted_text(sitting.frame()).contains("Paris #5 part")
+  expect moved.says("Narrowed to Opening titles") and moved.says("London #1")
+  expect moved.selected().contains("Paris #5 part")
 
   gone = sitting.press("f{down}4{down}4t")
-  expect gone.contains("Paris missing") and gone.contains("3 unsaved findings")
+  expect gone.says("Paris missing") and gone.says("3 unsaved findings")
 
   restored = sitting.press("f3{up}3{up}2t")
-  expect restored.contains("Paris #1") and not restored.contains("unsaved")
+  expect restored.says("Paris #1") and not restored.says("unsaved")
   _ = sitting.press("q")
   expect sitting.session.has_quit()
 }
@@ -309,10 +287,10 @@ test "narrowed to a later scene, a key corrects that scene's flaw" {
 test "u takes back each correction in turn, and says which until the next key" {
   var sitting = Sitting.new(list_of("pc ca"))
   _ = sitting.press("f3{down}\t{down}2t")
-  expect sitting.press("u").contains("Took back f2 (s1) in B, absent to copied.")
-  expect sitting.press("u").contains("Took back f1 (s1) in A, physical to absent.")
-  expect sitting.press("u").contains("There's nothing to undo.")
-  expect not sitting.press(up).contains("undo")
+  expect sitting.press("u").says("Took back f2 (s1) in B, absent to copied.")
+  expect sitting.press("u").says("Took back f1 (s1) in A, physical to absent.")
+  expect sitting.press("u").says("There's nothing to undo.")
+  expect not sitting.press(up).says("undo")
   expect sitting.app.draft.inspection().flaws == list_of("pc ca").flaws
 }
 
@@ -320,21 +298,21 @@ test "a long name hides neither a finding nor what the file says" {
   var sitting =
     Sitting.new(sheet.parse("flaw,scene,BFI National Archive nitrate print\nHair,Quay,p"))
   screen = sitting.press("f4")
-  expect screen.contains("missing (file: physical)") and screen.contains("nitrate print")
+  expect screen.says("missing (file: physical)") and screen.says("nitrate print")
 }
 
 test "w saves and says so, and u goes back past a save" {
   var sitting = Sitting.with_file(sample_text())
-  expect sitting.press("w").contains("There's nothing to save.")
+  expect sitting.press("w").says("There's nothing to save.")
 
   saved = sitting.press("f4w")
-  expect saved.contains("Saved 1 finding to list.csv.")
-  expect not saved.contains("unsaved") and not saved.contains("file:")
+  expect saved.says("Saved 1 finding to list.csv.")
+  expect not saved.says("unsaved") and not saved.says("file:")
   expect io.read_text("list.csv") == sample_text().replace("titles,C", "titles,M")
 
   undone = sitting.press("u")
-  expect undone.contains("1 unsaved finding") and undone.contains("Paris copied (file: missing)")
-  expect sitting.press("t").contains("u undo w save 1 unsaved finding")
+  expect undone.says("1 unsaved finding") and undone.says("Paris copied (file: missing)")
+  expect sitting.press("t").says("u undo w save 1 unsaved finding")
   _ = sitting.press("w")
   expect io.read_text("list.csv") == sample_text()
 }
@@ -343,11 +321,11 @@ test "if the file can't be written, w says why, and works once it can" {
   var sitting = Sitting.with_file(sample_text())
   Fs.free_bytes = 0
   refused = sitting.press("f4w")
-  expect refused.contains("Not saved: can't write list.csv: the disk is full")
-  expect refused.contains("1 unsaved finding") and io.read_text("list.csv") == sample_text()
+  expect refused.says("Not saved: can't write list.csv: the disk is full")
+  expect refused.says("1 unsaved finding") and io.read_text("list.csv") == sample_text()
 
   Fs.free_bytes = 1_000_000
-  expect sitting.press("w").contains("Saved 1 finding")
+  expect sitting.press("w").says("Saved 1 finding")
 }
 
 test "w leaves a file that has changed, and q warns each time before it quits" {
@@ -357,10 +335,10 @@ test "w leaves a file that has changed, and q warns each time before it quits" {
   io.save("list.csv", theirs)
 
   refused = sitting.press("w")
-  expect refused.contains("the file has changed") and refused.contains("1 unsaved finding")
-  expect sitting.press("q").contains("q again")
-  expect not sitting.press(down).contains("q again")
-  expect sitting.press("q").contains("q again") and not sitting.session.has_quit()
+  expect refused.says("the file has changed") and refused.says("1 unsaved finding")
+  expect sitting.press("q").says("q again")
+  expect not sitting.press(down).says("q again")
+  expect sitting.press("q").says("q again") and not sitting.session.has_quit()
 
   _ = sitting.press("q")
   expect sitting.session.has_quit() and io.read_text("list.csv") == theirs
@@ -368,18 +346,14 @@ test "w leaves a file that has changed, and q warns each time before it quits" {
 
 test "the key that cancels the warning does nothing else" {
   var sitting = Sitting.with_file(sample_text())
-  before = sitting.press("f4")
-  expect sitting.press("q{each(down, escape, "\r", "w", "u", "1", "t", "Q")}") == before
+  before = sitting.press("f4").words()
+  expect sitting.press("q{each(down, escape, "\r", "w", "u", "1", "t", "Q")}").words() == before
   expect not sitting.session.has_quit()
 }
 
-// The left panel's words, whichever rows they've wrapped to.
-fn Sitting.listed(edit self) -> Text { left_rows(@frame().text()).join(" ") }
-
 test "r lists the whole film's suggestions, even when it's narrowed" {
   var sitting = Sitting.new(sample())
-  _ = sitting.press("{each("", "s{down}\r")}r")
-  expect sitting.listed()
+  expect sitting.press("{each("", "s{down}\r")}r").left_panel().words()
     == "Speck by the mast (The storm) London: copied to absent leaves 1 contradiction "
       + "Speck by the mast (The storm) Prague: copied to absent leaves 1 contradiction "
       + "Grease pencil cross (Homecoming) Wellington: physical to absent leaves 1 contradiction "
@@ -389,32 +363,25 @@ test "r lists the whole film's suggestions, even when it's narrowed" {
 test "the sample is mended by two suggestions, and put back byte for byte" {
   var sitting = Sitting.with_file(sample_text())
   first = sitting.press("r\r")
-  expect first.contains("Contradictions (1)") and first.contains("1 unsaved finding")
-  expect sitting.listed()
+  expect first.says("Contradictions (1)") and first.says("1 unsaved finding")
+  expect first.left_panel().words()
     == "Grease pencil cross (Homecoming) Wellington: physical to absent leaves 0 contradictions "
       + "Grease pencil cross (Homecoming) Amsterdam: physical to absent leaves 0 contradictions"
 
   second = sitting.press("{down}\r")
-  expect second.contains("Contradictions (0)") and second.contains("2 unsaved findings")
-  expect second.contains("No suggestions.") and sitting.press("\r") == second
+  expect second.says("Contradictions (0)") and second.says("2 unsaved findings")
+  expect second.says("No suggestions.") and sitting.press("\r").words() == second.words()
 
-  expect sitting.press("u").contains("in Amsterdam, physical to absent.")
-  expect not sitting.press("w").contains("unsaved")
+  expect sitting.press("u").says("in Amsterdam, physical to absent.")
+  expect not sitting.press("w").says("unsaved")
   expect io.read_text("list.csv")
     == sample_text().replace("mast,The storm,M,C", "mast,The storm,M,A")
 
   undone = sitting.press("u")
-  expect undone.contains("Contradictions (2)") and undone.contains("1 unsaved finding")
-  expect sitting.listed().count("leaves 1") == 4
+  expect undone.says("Contradictions (2)") and undone.says("1 unsaved finding")
+  expect undone.left_panel().words().count("leaves 1") == 4
   _ = sitting.press("w")
   expect io.read_text("list.csv") == sample_text()
-}
-
-// What's written in the right panel from this heading on.
-fn Sitting.text_from(edit self, heading: Str) -> Text {
-  rows = @frame().text().lines().filter_map(line => line.cut_text("││").1)
-  words = rows.join(" ").replace("│", " ").words().list().join(" ")
-  words.cut_text(heading).1?.trim() else "no such heading"
 }
 
 test "a suggestion names what it would clear, and taking it moves the tree" {
@@ -425,10 +392,12 @@ test "a suggestion names what it would clear, and taking it moves the tree" {
     Splice,Quay,p,c,m
     Stain,Storm,c,a,m
     """)
-  expect sitting.press("r").contains("Contradictions (3)")
+  expect sitting.press("r").says("Contradictions (3)")
   for keys in ["", down, down] {
-    expect not sitting.press(keys).contains("would add")
-    expect sitting.text_from("It would clear") == "• Tramline (Quay) • Hair (Quay) • Splice (Quay)"
+    screen = sitting.press(keys)
+    expect not screen.says("would add")
+    expect screen.right_panel().words_after("It would clear")
+      == "• Tramline (Quay) • Hair (Quay) • Splice (Quay)"
   }
 
   _ = sitting.press("\r")
@@ -438,8 +407,7 @@ test "a suggestion names what it would clear, and taking it moves the tree" {
 
 test "a suggestion names what it would add, too" {
   var sitting = Sitting.new(list_of("pca pca pca caa acc"))
-  _ = sitting.press("r")
-  expect sitting.text_from("would have")
+  expect sitting.press("r").right_panel().words_after("would have")
     == "1. It would add • f5 (s1) It would clear • f1 (s1) • f2 (s1) • f3 (s1)"
 }
 
@@ -447,35 +415,34 @@ test "the third suggestion is saved in a spreadsheet's file, and no other byte c
   start = "\u{feff}flaw;scene;Oslo;Rome\r\n\"Hair; long\";Quay;Physical;Copied\r\n;;;\r\n"
     + "Hair;Quay; p ;c\r\nHair;Quay;Copied;"
   var sitting = Sitting.with_file("{start}Absent")
-  expect sitting.press("r{down}{down}").contains("Contradictions (2)")
+  expect sitting.press("r{down}{down}").says("Contradictions (2)")
   _ = sitting.press("\rw")
   expect io.read_text("list.csv") == "{start}Copied"
 }
 
 test "a correction on the Findings page changes the suggestions" {
   var sitting = Sitting.new(list_of("pc cc"))
-  expect sitting.press("r").contains("No suggestions.")
-  expect sitting.press("f{down}\t{down}3r").contains("B: absent to copied")
+  expect sitting.press("r").says("No suggestions.")
+  expect sitting.press("f{down}\t{down}3r").says("B: absent to copied")
 }
 
 test "it says so if there are contradictions that no one change would lessen" {
   var sitting = Sitting.new(list_of("ppp"))
-  expect sitting.press("r").contains("No suggestions. No change")
+  expect sitting.press("r").says("No suggestions. No change")
 }
 
 test "Enter leaves as many contradictions as the selected row promised" (seed: u64, row: u8) {
   var sitting = Sitting.new(misread_history(seed))
-  _ = sitting.press("r{down.repeat(row % 8)}")
-  promised = ui.highlighted_text(sitting.frame()).cut_text("leaves ").1?.words().first()
+  selected = sitting.press("r{down.repeat(row % 8)}").selected()
+  promised = selected.cut_text("leaves ").1?.words().first()
   shown = if promised is some(count) { "Contradictions ({count})" } else { "No suggestions." }
-  expect sitting.press("\r").contains(shown)
+  expect sitting.press("\r").says(shown)
 }
 
 test "every page's keys fit 80 columns, when it's narrowed and has corrections" {
   var sitting = Sitting.new(sample())
   page = each(Page.all)
-  _ = sitting.press("s{down}{down}\rf3{page.key}")
-  rows = sitting.frame().text().lines().map(row => "{row}")
+  rows = sitting.press("s{down}{down}\rf3{page.key}").text().lines().map(row => "{row}")
   expect rows[0].contains("r Recheck  f Findings") and rows[22].contains("u undo  w save")
   expect rows[23].starts_with("↑↓ move  tab other side") and rows[23].contains("q quit")
 }
@@ -485,118 +452,89 @@ test "the page says so if it tried only the likeliest changes, whether or not an
   prints = each(20, 21)
   var sitting = Sitting.new(padded(list_of(words), prints, 3))
   screen = sitting.press("r")
-  expect screen.contains(shown) and screen.contains("only the likeliest") == (prints == 21)
+  expect screen.says(shown) and screen.says("only the likeliest") == (prints == 21)
 }
 
 // This clock moves on whenever it's read, so each step has time for one batch.
 test "a long search shows its progress, and takes keys" with Clock = FakeClock { step: 150 } {
   var sitting = Sitting.new(sample())
-  expect sitting.press("r").contains("Trying change")
-  expect not sitting.press("\r").contains("unsaved")
-  expect sitting.press("t").contains("Common source")
+  expect sitting.press("r").says("Trying change")
+  expect not sitting.press("\r").says("unsaved")
+  expect sitting.press("t").says("Common source")
 
   _ = sitting.press("r")
   for _ in 0..100 {
     sitting.session.advance(1ms)
-    _ = sitting.frame()
+    _ = sitting.screen()
   }
 
-  expect sitting.listed().count("leaves 1") == 4
+  expect sitting.screen().left_panel().words().count("leaves 1") == 4
 }
 
 test "the Findings page opens on a scene with no flaws" {
   var sitting = Sitting.new(Inspection.new(["A"], ["s1"], []))
-  expect sitting.press("s\rf1").contains("No flaws are listed.")
-}
-
-// Moves down the tree from its top, to the row that has this name.
-fn Sitting.select(edit self, name: Str) {
-  _ = @press("\x1b[H")
-  for _ in @app.draft.study.family.nodes {
-    if "{ui.highlighted_text(@frame())} ".contains(" {name} ") { return }
-    _ = @press(down)
-  }
-
-  panic("{name} isn't on show")
-}
-
-fn Sitting.mark(edit self, name: Str) {
-  @select(name)
-  _ = @press("m")
+  expect sitting.press("s\rf1").says("No flaws are listed.")
 }
 
 // The rows of the tree that have the mark, from their names on.
-fn Sitting.marked_rows(edit self) -> List<Text> {
-  rows = left_rows(@frame().text()).filter(row => row.contains("◆"))
+fn marked_rows(screen: Screen) -> List<Text> {
+  rows = screen.left_panel().rows.filter(row => row.contains("◆"))
   rows.map(row => "{row.replace("▾", "•").replace("▸", "•").cut_text("• ").1 else row}")
 }
 
 test "m marks a print, moves the mark and clears it, and the key is on the screen" {
   var sitting = Sitting.new(sample())
   before = sitting.press(down)
-  expect before.contains("m marks one to compare") and sitting.marked_rows().is_empty()
+  expect before.says("m marks one to compare") and marked_rows(before).is_empty()
 
-  sitting.mark("Yukon")
-  expect sitting.marked_rows() == ["Yukon fragment ◆"]
-  sitting.mark("Paris")
-  expect sitting.marked_rows() == ["Paris ◆"]
-  expect sitting.press("m") == before
+  expect marked_rows(sitting.mark("Yukon")) == ["Yukon fragment ◆"]
+  expect marked_rows(sitting.mark("Paris")) == ["Paris ◆"]
+  expect sitting.press("m").words() == before.words()
 }
 
 test "on a lost or common source, m only says that a surviving print is needed" {
   var sitting = Sitting.new(sample())
-  sitting.mark("Paris")
-  sitting.select(each("Common source", "Lost source 1"))
-  expect sitting.press("m").contains("A surviving print is needed")
-  expect sitting.marked_rows() == ["Paris ◆"]
+  _ = sitting.mark("Paris")
+  _ = sitting.select(each("Common source", "Lost source 1"))
+  expect sitting.press("m").says("A surviving print is needed")
+  expect marked_rows(sitting.screen()) == ["Paris ◆"]
 }
 
 test "m works from the right side too, but not on another page or to cancel quitting" {
   (keys, is_marked) =
     each(("\tm", true), ("smt", false), ("cmt", false), ("fmt", false), ("f4tqm", false))
   var sitting = Sitting.new(sample())
-  _ = sitting.press("{down}{keys}")
-  expect sitting.marked_rows().size == Int(is_marked)
+  expect marked_rows(sitting.press("{down}{keys}")).size == Int(is_marked)
 }
 
 test "the mark follows its print when a correction or an undo moves it" {
   var sitting = Sitting.new(list_of("apc"))
   _ = sitting.press("a")
-  sitting.mark("C")
+  _ = sitting.mark("C")
   before = sitting.app.draft.study.family.places[2]
   _ = sitting.press("f2t")
-  expect sitting.app.draft.study.family.places[2] != before and sitting.marked_rows() == ["C ◆"]
-  _ = sitting.press("u")
-  expect sitting.marked_rows() == ["C ◆"]
+  expect sitting.app.draft.study.family.places[2] != before
+    and marked_rows(sitting.screen()) == ["C ◆"]
+  expect marked_rows(sitting.press("u")) == ["C ◆"]
 }
 
 test "a long name hides neither the mark nor the rank" {
   var sitting = Sitting.new(
     sheet.parse("flaw,scene,Oslo,Deutsche Kinemathek 16mm copy\nHair,Quay,m,a\nDust,Quay,m,m")
   )
-  _ = sitting.press("s\rm")
-  expect sitting.marked_rows() == ["Deutsche Kinemath… #1 part ◆"]
+  expect marked_rows(sitting.press("s\rm")) == ["Deutsche Kinemath… #1 part ◆"]
 }
 
 // What the right side says, if it's comparing.
-fn Sitting.comparison(edit self) -> Text? {
-  lines = @frame().text().lines().map(line => "{line}")
-  border = try lines.first_where(line => line.contains("╭ Comparison"))
-  column = border.cut_text("╭ Comparison").0.char_count()
-  rows = lines
-    .filter(line => line.starts_with("│"))
-    .map(line => { line.char_list()[column..].map(char => "{char}").join("") })
-
-  rows.join(" ").replace("│", " ").words().list().join(" ")
+fn comparison_on(screen: Screen) -> Text? {
+  panel = screen.right_panel()
+  if panel.title == "Comparison" { panel.words() } else { none }
 }
 
-fn Sitting.compare(edit self, marked: Str, selected: Str) -> Text? {
-  @mark(marked)
-  @select(selected)
-  @comparison()
+fn compare(edit sitting: Sitting, marked: Str, selected: Str) -> Text? {
+  _ = sitting.mark(marked)
+  comparison_on(sitting.select(selected))
 }
-
-fn Sitting.narrow_to(edit self, scene: SceneId) { _ = @press("s\x1b[H{down.repeat(scene)}\r") }
 
 const london_and_canberra = "London is the cleaner. They share 1 flaw. "
   + "Only in London • Speck by the mast (The storm), copied "
@@ -604,23 +542,21 @@ const london_and_canberra = "London is the cleaner. They share 1 flaw. "
 
 test "two prints are compared in a scene, the same whichever is marked" {
   var sitting = Sitting.new(sample())
-  sitting.narrow_to(2)
-  expect sitting.compare("London", "Canberra") == london_and_canberra
-  expect sitting.compare("Canberra", "London") == london_and_canberra
+  _ = sitting.narrow_to(2)
+  expect compare(edit sitting, "London", "Canberra") == london_and_canberra
+  expect compare(edit sitting, "Canberra", "London") == london_and_canberra
 }
 
 test "the whole film is compared, and the mark stays when it's narrowed" {
   var sitting = Sitting.new(sample())
   _ = sitting.press("a")
-  expect sitting.compare("Rochester", "Canberra")
+  expect compare(edit sitting, "Rochester", "Canberra")
     == "Neither is cleaner. They share 9 flaws. "
       + "Only in Rochester • Punched cue mark (Opening titles), physical "
       + "Only in Canberra • Cinch marks (The storm), physical"
 
-  sitting.narrow_to(0)
-  expect sitting.marked_rows() == ["Rochester #3 ◆"]
-  sitting.select("Paris")
-  expect sitting.comparison()
+  expect marked_rows(sitting.narrow_to(0)) == ["Rochester #3 ◆"]
+  expect comparison_on(sitting.select("Paris"))
     == "Paris is the cleaner. They share 1 flaw. Only in Paris No flaws. Only in Rochester "
       + "• Thumbprint on the title card (Opening titles), copied "
       + "• Punched cue mark (Opening titles), physical"
@@ -628,40 +564,37 @@ test "the whole film is compared, and the mark stays when it's narrowed" {
 
 test "the evidence shows unless two prints are compared, and marking is no correction" {
   var sitting = Sitting.new(sample())
-  sitting.narrow_to(0)
-  expect sitting.compare("Ohio 16mm", "Canberra")
+  _ = sitting.narrow_to(0)
+  expect compare(edit sitting, "Ohio 16mm", "Canberra")
     == "Neither is cleaner. They share 2 flaws. "
       + "Only in Ohio 16mm No flaws. Only in Canberra No flaws."
 
-  sitting.select("Lost source 1")
-  expect sitting.press("").contains("Lost source 1, generation")
-  expect sitting.press("m").contains("A surviving print is needed")
-  expect sitting.marked_rows() == ["Ohio 16mm #4 ◆"]
+  expect sitting.select("Lost source 1").says("Lost source 1, generation")
+  expect sitting.press("m").says("A surviving print is needed")
+  expect marked_rows(sitting.screen()) == ["Ohio 16mm #4 ◆"]
 
-  sitting.select("Ohio 16mm")
-  expect sitting.press("").contains("Ohio 16mm, generation")
-  expect not sitting.press("m").contains("◆")
-  sitting.select("Canberra")
-  expect sitting.press("").contains("Canberra, generation")
+  expect sitting.select("Ohio 16mm").says("Ohio 16mm, generation")
+  expect not sitting.press("m").says("◆")
+  expect sitting.select("Canberra").says("Canberra, generation")
 
-  expect sitting.press("u").contains("There's nothing to undo.")
+  expect sitting.press("u").says("There's nothing to undo.")
   _ = sitting.press("q")
   expect sitting.session.has_quit()
 }
 
 test "a comparison keeps up with a suggestion that's taken, and with its undoing" {
   var sitting = Sitting.new(sample())
-  sitting.narrow_to(2)
-  _ = sitting.compare("London", "Canberra")
-  _ = sitting.press("r\rt")
-  expect sitting.marked_rows()[0].starts_with("London")
-  expect ui.highlighted_text(sitting.frame()).contains("Canberra")
-  expect sitting.comparison()
+  _ = sitting.narrow_to(2)
+  _ = compare(edit sitting, "London", "Canberra")
+  corrected = sitting.press("r\rt")
+  expect marked_rows(corrected)[0].starts_with("London")
+  expect corrected.selected().contains("Canberra")
+  expect comparison_on(corrected)
     == london_and_canberra.replace("• Speck by the mast (The storm), copied", "No flaws.")
 
-  _ = sitting.press("u")
-  expect sitting.comparison() == london_and_canberra
-  expect sitting.marked_rows()[0].starts_with("London")
+  undone = sitting.press("u")
+  expect comparison_on(undone) == london_and_canberra
+  expect marked_rows(undone)[0].starts_with("London")
 }
 
 test "two flaws with one name are compared as two" {
@@ -675,22 +608,20 @@ test "two flaws with one name are compared as two" {
   _ = sitting.press("a")
   whole_film = "Oslo is the cleaner. They share no flaws. Only in Oslo • Stain (Storm), physical "
     + "Only in Rome • Hair (Quay), copied • Hair (Quay), physical"
-  expect sitting.compare("Oslo", "Rome") == whole_film
+  expect compare(edit sitting, "Oslo", "Rome") == whole_film
 
-  sitting.narrow_to(1)
-  sitting.select("Rome")
-  expect sitting.comparison()
+  _ = sitting.narrow_to(1)
+  expect comparison_on(sitting.select("Rome"))
     == "Rome is the cleaner. They share no flaws. "
       + "Only in Oslo • Stain (Storm), physical Only in Rome No flaws."
 
-  _ = sitting.press(escape)
-  expect sitting.comparison() == whole_film
+  expect comparison_on(sitting.press(escape)) == whole_film
 }
 
 test "a print that has lost the scene isn't called cleaner than one that has it" {
   var sitting = Sitting.new(sample())
-  sitting.narrow_to(2)
-  expect sitting.compare("Paris", "Canberra")
+  _ = sitting.narrow_to(2)
+  expect compare(edit sitting, "Paris", "Canberra")
     == "Neither is cleaner in the footage that both have. They share no flaws. "
       + "! 5 flaws can't be compared, since Paris is missing that footage. "
       + "Only in Paris No flaws in the footage that both have. "
@@ -700,17 +631,17 @@ test "a print that has lost the scene isn't called cleaner than one that has it"
 test "a marked print is still compared when its branch is closed" {
   var sitting = Sitting.new(sample())
   _ = sitting.press("a")
-  open = sitting.compare("London", "Paris")
-  _ = sitting.press("a")
-  expect sitting.marked_rows().is_empty() and open is not none and sitting.comparison() == open
+  open = compare(edit sitting, "London", "Paris")
+  closed = sitting.press("a")
+  expect marked_rows(closed).is_empty() and open is not none and comparison_on(closed) == open
 }
 
 test "a long comparison scrolls to its end, and the next starts at its top" {
   var sitting = Sitting.new(list_of("{"caa ".repeat(30)}acc"))
   _ = sitting.press("a")
-  _ = sitting.compare("A", "B")
-  expect not sitting.press("").contains("f31") and sitting.press("\t\x1b[F").contains("f31")
-  expect sitting.press("\t{down}").contains("C is the cleaner.")
+  _ = compare(edit sitting, "A", "B")
+  expect not sitting.screen().says("f31") and sitting.press("\t{end}").says("f31")
+  expect sitting.press("\t{down}").says("C is the cleaner.")
 }
 
 // One restorer presses m where the other presses a key that does nothing.
@@ -744,8 +675,8 @@ test "marking changes nothing but the mark and the right side of the tree" (
     key = keys[choice % keys.size]
     screen = marking.press(key)
     expected = plain.press(if key == "m" { "x" } else { key })
-    expect marking.listed().replace(" ◆", "") == plain.listed()
-    expect marking.app.page is :tree or screen == expected
+    expect screen.left_panel().words().replace(" ◆", "") == expected.left_panel().words()
+    expect marking.app.page is :tree or screen.words() == expected.words()
     expect marking.app.draft.inspection().flaws == plain.app.draft.inspection().flaws
     expect marking.app.draft.unsaved == plain.app.draft.unsaved
   }
