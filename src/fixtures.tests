@@ -34,6 +34,17 @@ pub fn list_of(words: Str) -> Inspection {
   parsed(text)
 }
 
+// The list as a file would have it.
+pub fn text_of(list: Inspection) -> Text {
+  var text = "flaw,scene,{list.prints.join(",")}\n"
+  for flaw in list.flaws {
+    findings = flaw.findings.map(finding => finding.name).join(",")
+    text.add("{flaw.name},{list.scenes[flaw.scene]},{findings}\n")
+  }
+
+  text
+}
+
 // For a test that doesn't save. There's no such file.
 pub fn draft_of(list: Inspection) -> Draft { Draft.new(ListFile.new("none.csv", ""), list) }
 

@@ -1,9 +1,12 @@
 // How the tests drive the screen, with no terminal. A Sitting takes keys, and returns a Screen to
 // read.
+import io
 import extra/term_ui as ui
 import extra/tui { Frame }
-import ./fixtures { draft_of, opened }
+import ./draft { Draft }
+import ./fixtures { draft_of, opened, text_of }
 import ./inspection { Inspection, SceneId }
+import ./list_file { ListFile }
 import ./view { App }
 
 pub const up = "\x1b[A"
@@ -29,6 +32,13 @@ pub fn Sitting.new(list: Inspection, size: (Int, Int) = usual) -> Sitting {
 // Puts the text in list.csv, and opens that.
 pub fn Sitting.with_file(text: Str, size: (Int, Int) = usual) -> Sitting {
   Sitting { app: App { draft: opened(text) }, session: ui.Session.new(size) }
+}
+
+// Puts the list in list.csv without reading it back, so it may be one that has no flaws.
+pub fn Sitting.with_saved(list: Inspection, size: (Int, Int) = usual) -> Sitting {
+  io.save("list.csv", text_of(list))
+  draft = Draft.new(ListFile.new("list.csv", text_of(list)), list)
+  Sitting { app: App { draft }, session: ui.Session.new(size) }
 }
 
 pub fn Sitting.screen(edit self) -> Screen {

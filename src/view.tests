@@ -1,94 +1,65 @@
-// A Session runs the view with no terminal.
 import clock { FakeClock }
 import system { FakeDisk }
-import extra/tui { Frame }
-import ./fixtures {
-  draft_of, jumbled_list, list_of, misread_history, opened, padded, sample, sample_text,
-}
+import ./fixtures { jumbled_list, list_of, misread_history, padded, sample, sample_text, text_of }
 import ./inspection { Inspection }
-import ./list_file { ListFile }
 import ./sheet
-import ./sitting { Screen, Sitting, down, end, escape, left, right, up }
+import ./sitting { Screen, Sitting, down, end, escape, left, right, roomy, up }
 
 with Fs, Disk, FileInfo, FileControl = FakeDisk.new()
 
-fn app_for(list: Inspection) -> App { App { draft: draft_of(list) } }
-
-fn render(edit app: App, edit session: ui.Session) -> Frame {
-  session.render((edit provider) => with ui.View = edit provider { show(edit app) })
-}
-
-fn frame_after(list: Inspection, keys: Str) -> Frame {
-  var app = app_for(list), session = ui.Session.new((120, 50))
-  session.send_keys(keys, uses_alt: false)
-  render(edit app, edit session)
-}
-
-fn screen_after(keys: Str) -> Text { frame_after(sample(), keys).text() }
-
-fn selected_after(keys: Str) -> Text { ui.highlighted_text(frame_after(sample(), keys)) }
-
-// What's written in the left panel.
-fn left_rows(screen: Str) -> List<Text> {
-  lines = screen.lines().map(line => line.char_list())
-  border = lines.filter_map(line => line.find_where(char => char is '┐' | '╮'))[0]
-  rows = lines
-    .filter(line => line.first() == '│')
-    .map(line => line[1..border].map(char => "{char}").join(""))
-  rows.filter(row => not row.is_blank()).map(row => "{row.trim()}")
-}
-
 test "the tree starts with only its top open" {
-  screen = screen_after("")
+  screen = Sitting.new(sample()).screen().text()
   expect screen.contains("├─ ▸ Lost source 1 (5 prints)")
   expect screen.contains("• Paris") and not screen.contains("• London")
 }
 
 test "Enter opens a branch, and closes it again" {
-  expect screen_after("{down}{down}\r").contains("• London")
-  expect not screen_after("{down}{down}\r\r").contains("• London")
+  var sitting = Sitting.new(sample())
+  expect sitting.press("{down}{down}\r").says("• London")
+  expect not sitting.press("\r").says("• London")
 }
 
 test "Right and Left step into a branch and out of it" {
-  expect selected_after("{down}{down}{right}{right}").contains("London")
-  expect selected_after("{down}{down}{right}{right}{left}").contains("Lost source 1")
-  expect not screen_after("{down}{down}{right}{right}{left}{left}").contains("• London")
-  expect selected_after("{up}{left}{left}").contains("Common source")
+  var sitting = Sitting.new(sample())
+  expect sitting.press("{down}{down}{right}{right}").selected().contains("London")
+  expect sitting.press(left).selected().contains("Lost source 1")
+  expect not sitting.press(left).says("• London")
+  expect Sitting.new(sample()).press("{up}{left}{left}").selected().contains("Common source")
 }
 
 test "a opens every branch, and then closes them" {
-  expect screen_after("a").contains("│     └─ ▾ Canberra")
-  expect selected_after("a{down.repeat(5)}a").contains("▸ Lost source 1")
+  var sitting = Sitting.new(sample())
+  expect sitting.press("a").text().contains("│     └─ ▾ Canberra")
+  expect sitting.press("{down.repeat(5)}a").selected().contains("▸ Lost source 1")
 }
 
 test "the evidence follows the selection" {
-  expect screen_after("").contains("Hair in the gate")
-  expect screen_after("{down}{down}{down}")
-    .contains("Copied in Amsterdam, Prague and Buenos Aires.")
+  var sitting = Sitting.new(sample(), roomy)
+  expect sitting.screen().says("Hair in the gate")
+  expect sitting.press(down.repeat(3)).says("Copied in Amsterdam, Prague and Buenos Aires.")
 }
 
 test "a print whose telltale footage is missing is shown with a warning, and ranked second" {
-  list = list_of("pa / pm")
-  evidence = frame_after(list, "{down}{down}").text()
-  expect evidence.contains("B, generation 1 to 2") and evidence.contains("It may belong under A.")
-  ranking = frame_after(list, "s").text()
-  expect ranking.contains("1. A") and ranking.contains("2. B")
+  var sitting = Sitting.new(list_of("pa / pm"))
+  evidence = sitting.press("{down}{down}")
+  expect evidence.says("B, generation 1 to 2") and evidence.says("It may belong under A.")
+  ranking = sitting.press("s")
+  expect ranking.says("1. A") and ranking.says("2. B")
 }
 
 test "Tab moves to the evidence, which then scrolls" {
-  var app = app_for(sample()), session = ui.Session.new((120, 8))
-  session.send_keys(down)
-  expect not render(edit app, edit session).text().contains("Missing footage")
-  session.send_keys("\t\x1b[F")
-  expect render(edit app, edit session).text().contains("Missing footage")
+  var sitting = Sitting.new(sample(), (120, 8))
+  expect not sitting.press(down).says("Missing footage")
+  expect sitting.press("\t{end}").says("Missing footage")
 }
 
 test "c lists the contradictions with their prints, and t goes back" {
-  expect screen_after("").contains("Contradictions (2)")
-  screen = screen_after("c{down}")
-  expect screen.contains("Grease pencil cross") and screen.contains("  Amsterdam and Wellington")
-  expect screen.contains("It's physical on Amsterdam too")
-  expect selected_after("ct{down}").contains("Paris")
+  var sitting = Sitting.new(sample(), roomy)
+  expect sitting.screen().says("Contradictions (2)")
+  screen = sitting.press("c{down}")
+  expect screen.says("Grease pencil cross") and screen.text().contains("  Amsterdam and Wellington")
+  expect screen.says("It's physical on Amsterdam too")
+  expect sitting.press("t{down}").selected().contains("Paris")
 }
 
 test "every contradiction is on the screen, above its prints" (seed: u64) {
@@ -100,33 +71,33 @@ test "every contradiction is on the screen, above its prints" (seed: u64) {
     expected.push(list.names(contradictions.prints_involved(study, id)))
   }
 
-  screen = frame_after(list, "c").text()
-  expect screen.contains("Contradictions ({expected.size / 2})")
+  screen = Sitting.new(list, roomy).press("c")
+  expect screen.says("Contradictions ({expected.size / 2})")
   if expected.is_empty() { expected.push("No flaw contradicts the tree.") }
-  expect left_rows(screen) == expected
+  expect screen.left_panel().rows == expected
 }
 
 test "Enter on a contradiction opens the tree at a print that doesn't fit" {
-  expect selected_after("c{down}\r").contains("• Amsterdam")
+  expect Sitting.new(sample()).press("c{down}\r").selected().contains("• Amsterdam")
 }
 
 test "it says so if nothing contradicts the tree" {
-  expect frame_after(list_of("pc"), "c\r").text().contains("No flaw contradicts")
+  expect Sitting.new(list_of("pc")).press("c\r").says("No flaw contradicts")
 }
 
 test "s lists the scenes, and ranks the prints for the selected one" {
-  expect screen_after("s").contains("1. Paris")
-  storm = screen_after("s{down}{down}")
-  expect storm.contains("1. Amsterdam") and storm.contains("Paris and Yukon fragment")
+  var sitting = Sitting.new(sample(), roomy)
+  expect sitting.press("s").says("1. Paris")
+  storm = sitting.press("{down}{down}")
+  expect storm.says("1. Amsterdam") and storm.says("Paris and Yukon fragment")
 }
 
 test "Enter on a scene narrows the tree, and selects the nearest print" {
-  storm = "s{down}{down}\r"
-  expect selected_after(storm).contains("Amsterdam #1")
-  screen = screen_after(storm)
-  expect screen.contains("Narrowed to The storm") and screen.contains("Paris missing")
-  expect screen.contains("Static flash") and not screen.contains("Crooked splice")
-  expect screen_after("s{down}{down}{down}\r").contains("London #9 part")
+  storm = Sitting.new(sample(), roomy).press("s{down}{down}\r")
+  expect storm.selected().contains("Amsterdam #1")
+  expect storm.says("Narrowed to The storm") and storm.says("Paris missing")
+  expect storm.says("Static flash") and not storm.says("Crooked splice")
+  expect Sitting.new(sample()).narrow_to(3).says("London #9 part")
 }
 
 test "a narrowed tree marks each print's rank, and selects the nearest" (seed: u64) {
@@ -134,8 +105,8 @@ test "a narrowed tree marks each print's rank, and selects the nearest" (seed: u
   study = Study.new(list)
   scene = Int(seed % 3)
   candidates = scenes.nearest(study, scene)
-  frame = frame_after(list, "s{down.repeat(scene)}\r")
-  rows = left_rows(frame.text())
+  screen = Sitting.new(list, roomy).narrow_to(scene)
+  rows = screen.left_panel().rows
   for print, name in list.prints {
     mark = match candidates.first_where(candidate => candidate.print == print) {
       some(found) =>
@@ -147,7 +118,7 @@ test "a narrowed tree marks each print's rank, and selects the nearest" (seed: u
   }
 
   if candidates.first() is some(best) {
-    expect ui.highlighted_text(frame).contains("{list.prints[best.print]} #1")
+    expect screen.selected().contains("{list.prints[best.print]} #1")
   }
 }
 
@@ -157,56 +128,44 @@ test "a long name doesn't hide a print's rank, or that it has only part of the s
     Hair,Quay,a,m
     Dust,Quay,m,m
     """)
-  var app = app_for(list), session = ui.Session.new((80, 24))
-  session.send_keys("s\r")
-  expect left_rows(render(edit app, edit session).text())[1..]
+  expect Sitting.new(list).press("s\r").left_panel().rows[1..]
     == ["├─ • Deutsche Kinemathek… #1 part", "└─ • BFI National Archiv… missing"]
 }
 
 test "the contradictions are narrowed too, until Esc" {
-  narrowed = screen_after("c{down}s{down}{down}\rc")
-  expect narrowed.contains("Speck by the mast") and not narrowed.contains("Grease pencil")
-  expect screen_after("s\rc").contains("No flaw in this scene contradicts")
+  var sitting = Sitting.new(sample(), roomy)
+  narrowed = sitting.press("c{down}s{down}{down}\rc")
+  expect narrowed.says("Speck by the mast") and not narrowed.says("Grease pencil")
 
-  widened = screen_after("s\rc{escape}c")
-  expect widened.contains("Grease pencil") and not widened.contains("Narrowed")
+  _ = sitting.narrow_to(0)
+  expect sitting.press("c").says("No flaw in this scene contradicts")
+
+  widened = sitting.press("{escape}c")
+  expect widened.says("Grease pencil") and not widened.says("Narrowed")
 }
 
 test "a scene that no print has can still be chosen" {
-  list = list_of("mm / pc")
-  expect frame_after(list, "s").text().contains("No surviving print has this scene.")
-  expect frame_after(list, "s\r").text().contains("B missing")
+  var sitting = Sitting.new(list_of("mm / pc"))
+  expect sitting.press("s").says("No surviving print has this scene.")
+  expect sitting.press("\r").says("B missing")
 }
 
 test "the help line fits 80 columns" {
-  var app = app_for(sample()), session = ui.Session.new((80, 24))
-  session.send_keys("s\r")
-  expect render(edit app, edit session)
-    .text()
-    .contains("↑↓ move  tab other side  enter open/close  a all  escape whole film  q quit")
+  screen = Sitting.new(sample()).press("s\r").text()
+  expect screen.contains(
+    "↑↓ move  tab other side  enter open/close  a all  escape whole film  q quit"
+  )
 }
 
 test "a page opens with its list in focus, even if the last one's text had it" {
-  expect selected_after("\ts{down}").contains("The quay")
-  expect selected_after("\ts\t\r{down}").contains("Lost source 1")
-  expect selected_after("\tc\tt{down}").contains("Paris")
+  (keys, selected) =
+    each(("\ts{down}", "The quay"), ("\ts\t\r{down}", "Lost source 1"), ("\tc\tt{down}", "Paris"))
+  expect Sitting.new(sample(), roomy).press(keys).selected().contains(selected)
 }
 
 test "a deep row still has room for its name" {
   chain = list_of("pcccccc apccccc aapcccc aaapccc aaaapcc aaaaapc")
-  var app = app_for(chain), session = ui.Session.new((52, 12))
-  session.send_keys("a")
-  expect render(edit app, edit session).text().contains("(6) • G")
-}
-
-fn text_of(list: Inspection) -> Text {
-  var text = "flaw,scene,{list.prints.join(",")}\n"
-  for flaw in list.flaws {
-    findings = flaw.findings.map(finding => finding.name).join(",")
-    text.add("{flaw.name},{list.scenes[flaw.scene]},{findings}\n")
-  }
-
-  text
+  expect Sitting.new(chain, (52, 12)).press("a").says("(6) • G")
 }
 
 test "no keys or clicks break the screen, at any size" (
@@ -214,15 +173,13 @@ test "no keys or clicks break the screen, at any size" (
   size: (u8, u8),
   choices: List<u8>,
 ) {
-  list = misread_history(seed)
-  io.save("list.csv", text_of(list))
-  var app = App { draft: Draft.new(ListFile.new("list.csv", text_of(list)), list) }
-  var session = ui.Session.new((Int(size.0), Int(size.1) / 4))
-  _ = render(edit app, edit session)
+  var sitting = Sitting.with_saved(misread_history(seed), (Int(size.0), Int(size.1) / 4))
+  _ = sitting.screen()
   for choice in choices {
-    events = session.active_events()
-    session.send_event(events[choice % events.size])
-    _ = render(edit app, edit session)
+    events = sitting.session.active_events()
+    sitting.session.send_event(events[choice % events.size])
+    _ = sitting.screen()
+    app = sitting.app
     expect app.branches.rows(app.draft.study.family).has(app.branches.selected)
   }
 }
