@@ -1,10 +1,13 @@
-// Inspection lists for the tests, and a short way to write a tree.
+// Inspection lists for the tests, and short ways to write a tree and a ranking.
 import io
 import random
 import ./draft { Draft }
-import ./inspection { Finding, Flaw, Inspection }
+import ./grouping { likely_tree }
+import ./inspection { Finding, Flaw, Inspection, SceneId }
 import ./list_file { ListFile }
+import ./scenes { nearest, rank_of }
 import ./sheet
+import ./study { Study }
 import ./trees { Node }
 
 const sample_file: [u8] = embed "../samples/harbour-light.csv"
@@ -63,8 +66,13 @@ pub fn padded(list: Inspection, print_count: Size, flaw_count: Size) -> Inspecti
   Inspection.new(prints, list.scenes, flaws)
 }
 
-// Writes a tree as in "?(A B(C))", where ? is a lost source.
-pub fn outline(inspection: Inspection, nodes: [Node]) -> Text {
+// Writes the list's tree as in "?(A B(C))", where ? is a lost source.
+pub fn tree_of(words: Str) -> Text {
+  list = list_of(words)
+  outline(list, likely_tree(list))
+}
+
+fn outline(inspection: Inspection, nodes: [Node]) -> Text {
   var trees = List<Text>(), at = 0
   while at < nodes.size {
     node = nodes[at]
@@ -75,6 +83,13 @@ pub fn outline(inspection: Inspection, nodes: [Node]) -> Text {
   }
 
   trees.join(" ")
+}
+
+// Writes the ranks of the prints that have the scene, as in "1B 2A 2C".
+pub fn ranking(words: Str, scene: SceneId = 0) -> Text {
+  list = list_of(words)
+  candidates = nearest(Study.new(list), scene)
+  candidates.map(each => "{rank_of(candidates, each)}{list.prints[each.print]}").join(" ")
 }
 
 pub fn true_history(seed: u64) -> Inspection { inspection_of(surviving_reels(seed)) }

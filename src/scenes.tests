@@ -1,12 +1,4 @@
-import ./fixtures { drawn_lists, list_of, misread_history }
-
-// Ranks the prints for the first scene.
-fn ranking(words: Str) -> Text {
-  study = Study.new(list_of(words))
-  candidates = nearest(study, 0)
-  names = study.family.inspection.prints
-  candidates.map(each => "{rank_of(candidates, each)}{names[each.print]}").join(" ")
-}
+import ./fixtures { drawn_lists, list_of, misread_history, ranking }
 
 test "an earlier generation is nearer, even if it's more scratched" {
   expect ranking("aap / ccp cpa") == "1C 2B 3A"
