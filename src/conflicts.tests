@@ -87,6 +87,13 @@ test "nor does a mistake that was made twice" {
   expect listed("ccaa ccaa {"cmca mcac ".repeat(3)}") == ["f1", "f2"]
 }
 
+test "of three kinds of row that conflict, the fewest are listed, and then the latest" {
+  (specks, hairs, stains) = ("ccaa ccaa", "cmca cmca", "mcac mcac")
+  expect listed("{specks} {hairs} {stains}") == ["f5", "f6"]
+  expect listed("{specks} {hairs} {stains} mcac") == ["f3", "f4"]
+  expect listed("{specks} {hairs} cmca {stains} mcac") == ["f1", "f2"]
+}
+
 test "two such mistakes in one list are each found" {
   words = "cacaaaaa cacaaaaa ccaaaaaa {"ccmmaaaa ".repeat(4)}"
     + "aaaaccaa {"aaaacmca ".repeat(5)} {"aaaamcac ".repeat(5)}"

@@ -1,4 +1,5 @@
 import ./fixtures { drawn_lists, list_of, sample }
+import ./sheet
 
 test "the sample's two misreadings are listed, with their prints" {
   study = Study.new(sample())
@@ -35,6 +36,19 @@ test "damage on two reels, and a copy that seems too early, are explained" {
     .has(:warning("It's physical on B too, and it can't have begun on both."))
   expect reasons(Study.new(list_of("pccc pacc paac pcaa")), 3)
     .has(:warning("B has it, yet seems to have been made before the damage."))
+}
+
+test "it says so if a flaw can't have begun anywhere" {
+  list = sheet.parse("""
+    flaw,scene,Oslo,Rome,Lima
+    Hair,Quay,p,c,c
+    Splice,Quay,p,c,a
+    Speck,Quay,a,c,c
+    """)
+  study = Study.new(list)
+  expect study.contradictions(none) == [2]
+  expect list.names(prints_involved(study, 2)) == "Rome and Lima"
+  expect reasons(study, 2) == [:plain("No reel in the tree could have passed it on.")]
 }
 
 test "the reasons name each print that doesn't fit, and the rest gives every finding" (seed: u64) {

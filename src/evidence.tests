@@ -1,4 +1,5 @@
 import ./fixtures { drawn_lists, list_of, sample }
+import ./sheet
 
 fn about(name: Str, words: Str) -> List<Line> {
   study = Study.new(list_of(words))
@@ -29,6 +30,28 @@ test "a print says which of its copies have each of its physical flaws" {
   expect lines.has(:detail("Physical here. Copied in C and B."))
   expect lines.has(:detail("Physical here. Copied in B. It came too late for C."))
   expect lines.has(:detail("Physical here. It came too late for C and B."))
+}
+
+test "a print can head the tree, and a flaw can begin in footage that it's missing" {
+  study = Study.new(sheet.parse("flaw,scene,Oslo,Rome\nHair,Quay,p,c\nStain,Storm,m,c"))
+  expect about_node(study, study.family.places[0], none) == [
+    :title("Oslo, generation 0"),
+    :plain("A surviving print, at the top of the tree."),
+    :heading("Flaws that began here"),
+    :item("Hair (Quay)"),
+    :detail("Physical here. Copied in Rome."),
+    :item("Stain (Storm)"),
+    :detail("In footage that's missing here. Copied in Rome."),
+    :heading("Missing footage"),
+    :item("Storm: 1 of 1 flaw can't be checked"),
+  ]
+  expect about_node(study, study.family.places[1], none)[2..] == [
+    Line.heading("Flaws from above"),
+    Line.item("Hair (Quay)"),
+    Line.detail("From Oslo, and copied here."),
+    Line.item("Stain (Storm)"),
+    Line.detail("From Oslo, and copied here."),
+  ]
 }
 
 test "missing footage is shown as missing, and never as absent" {

@@ -72,7 +72,20 @@ test "so is one in which a print has a supposed source's name" {
   expect Log.lines.any(line => line.contains("Lost source 1"))
 }
 
+test "so is one that was saved as Latin-1" {
+  malmo = concat(["Malm", [u8(0xf6)]])
+  io.save("latin.csv", concat(["flaw,scene,Oslo,", malmo, "\nHair,Quay,p,c\n"]))
+  Env.arguments = ["latin.csv"]
+  expect main() == 1 and Stdout.out.is_empty()
+  expect Log.lines.any(line => line.contains("it isn't UTF-8 text"))
+}
+
 test "it says so if the list isn't there" {
   Env.arguments = ["gone.csv"]
   expect main() == 1 and Log.lines.any(line => line.contains("no such file"))
+}
+
+test "it says so if no list is named" {
+  Env.arguments = []
+  expect main() == 2 and Log.lines.any(line => line.contains("FILE"))
 }

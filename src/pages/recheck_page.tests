@@ -16,6 +16,13 @@ test "r lists the whole film's suggestions, even when it's narrowed" {
       + "Grease pencil cross (Homecoming) Amsterdam: physical to absent leaves 1 contradiction"
 }
 
+test "a suggestion gives its flaw's number, and how many contradictions it would leave" {
+  expect Sitting.new(sample()).press("r").right_panel().words()
+    == "Speck by the mast (The storm) London: copied to absent, for flaw 12 in the list. "
+      + "The film has 2 contradictions, and would have 1. "
+      + "It would clear • Speck by the mast (The storm)"
+}
+
 test "a suggestion names what it would clear, and taking it moves the tree" {
   var sitting = Sitting.with_file("""
     flaw,scene,Oslo,Rome,Lima

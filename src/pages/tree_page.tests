@@ -17,6 +17,28 @@ test "Enter opens a branch, and closes it again" {
   expect not sitting.press("\r").says("• London")
 }
 
+test "so does Space" {
+  var sitting = Sitting.new(sample())
+  at_first = sitting.screen().left_panel().rows
+  expect at_first == [
+    "▾ Common source",
+    "├─ • Paris",
+    "├─ ▸ Lost source 1 (5 prints)",
+    "├─ ▸ Lost source 2 (3 prints)",
+    "└─ • Yukon fragment",
+  ]
+  expect sitting.press("{down}{down} ").left_panel().rows == [
+    "▾ Common source",
+    "├─ • Paris",
+    "├─ ▾ Lost source 1",
+    "│  ├─ • London",
+    "│  └─ ▸ Rochester (3 prints)",
+    "├─ ▸ Lost source 2 (3 prints)",
+    "└─ • Yukon fragment",
+  ]
+  expect sitting.press(" ").left_panel().rows == at_first
+}
+
 test "Right and Left step into a branch and out of it" {
   var sitting = Sitting.new(sample())
   expect sitting.press("{down}{down}{right}{right}").selected().contains("London")
@@ -54,6 +76,16 @@ test "Tab moves to the evidence, which then scrolls" {
   var sitting = Sitting.new(sample(), (120, 8))
   expect not sitting.press(down).says("Missing footage")
   expect sitting.press("\t{end}").says("Missing footage")
+}
+
+test "a narrowed tree's evidence has only that scene's flaws and missing footage" {
+  var sitting = Sitting.new(sample())
+  _ = sitting.narrow_to(2)
+  expect sitting.select("London").right_panel().words_after("Flaws from above")
+    == "• Water stain (The storm) From Lost source 1, and copied here. "
+      + "Flaws that contradict its place ! Speck by the mast (The storm)"
+  expect sitting.select("Paris").right_panel().words_after("Missing footage")
+    == "• The storm: 5 of 5 flaws can't be checked"
 }
 
 test "a narrowed tree marks each print's rank, and selects the nearest" (seed: u64) {
