@@ -1,9 +1,10 @@
-// Inspection lists for the tests, and short ways to write a tree and a ranking.
+// What the tests share: inspection lists, both written and drawn, and short ways to read the
+// results.
 import io
 import random
 import ./draft { Draft }
 import ./grouping { likely_tree }
-import ./inspection { Finding, Flaw, Inspection, SceneId }
+import ./inspection { Finding, Flaw, Inspection, PrintId, SceneId }
 import ./list_file { ListFile }
 import ./scenes { nearest, rank_of }
 import ./sheet
@@ -90,6 +91,14 @@ pub fn ranking(words: Str, scene: SceneId = 0) -> Text {
   list = list_of(words)
   candidates = nearest(Study.new(list), scene)
   candidates.map(each => "{rank_of(candidates, each)}{list.prints[each.print]}").join(" ")
+}
+
+// The tests' own reading of "demonstrably lacks". It uses nothing of the program's, since it's
+// there to check that.
+pub fn lacks_copied_flaw(list: Inspection, lower: PrintId, upper: PrintId) -> Bool {
+  list.flaws.any(
+    flaw => flaw.findings[upper] is :copied and flaw.findings[lower] is :absent | :physical
+  )
 }
 
 pub fn true_history(seed: u64) -> Inspection { inspection_of(surviving_reels(seed)) }

@@ -1,4 +1,4 @@
-import ./fixtures { drawn_lists, list_of, misread_history }
+import ./fixtures { drawn_lists, lacks_copied_flaw, list_of, misread_history }
 import ./inspection { Finding, Inspection }
 import ./study { Study }
 
@@ -193,9 +193,7 @@ test "no warning names a print whose copied flaws are lacked" (seed: u64) {
     for lower in list.print_ids() {
       for host in study.generation_of(lower).maybe_under {
         upper = study.family.nodes[host].print else continue
-        expect not list.flaws.any(flaw => {
-          flaw.findings[upper] is :copied and flaw.findings[lower] is :absent | :physical
-        })
+        expect not lacks_copied_flaw(list, lower, upper)
       }
     }
   }
@@ -214,12 +212,6 @@ test "whatever else a list says, only missing footage widens a range" (seed: u64
       expect generation.maybe_had is none
     }
   }
-}
-
-fn lacks_copied_flaw(list: Inspection, lower: PrintId, upper: PrintId) -> Bool {
-  list.flaws.any(
-    flaw => flaw.findings[upper] is :copied and flaw.findings[lower] is :absent | :physical
-  )
 }
 
 // README.md's rule for a print that's missing the spot of another's physical flaw.

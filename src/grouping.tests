@@ -1,4 +1,4 @@
-import ./fixtures { list_of, misread_history, tree_of, true_history }
+import ./fixtures { lacks_copied_flaw, list_of, misread_history, tree_of, true_history }
 
 test "prints that share a copied flaw have a lost source in common" {
   expect tree_of("cca") == "?(?(A B) C)"
@@ -76,9 +76,7 @@ test "every print is in the tree once, and below none whose copied flaws it lack
   for at, node in tree {
     upper = node.print else continue
     for lower in tree[at + 1..at + 1 + node.descendants].filter_map(below => below.print) {
-      expect not list.flaws.any(
-        flaw => flaw.findings[upper] is :copied and flaw.findings[lower] is :absent
-      )
+      expect not lacks_copied_flaw(list, lower, upper)
     }
   }
 }

@@ -1,5 +1,5 @@
 import random
-import ./fixtures { drawn_lists }
+import ./fixtures { drawn_lists, lacks_copied_flaw }
 import ./inspection { Inspection }
 
 fn drawn_rows(study: Study, take branches: Branches, columns: Size) -> List<Text> {
@@ -78,9 +78,7 @@ test "the screen has each print once, and below none whose copied flaws it lacks
         lower = line[depth] else continue
         seen.push(lower)
         for upper in line.filter_map(print => print) {
-          expect not list.flaws.any(flaw => {
-            flaw.findings[upper] is :copied and flaw.findings[lower] is :absent | :physical
-          })
+          expect not lacks_copied_flaw(list, lower, upper)
         }
       }
 
