@@ -149,7 +149,7 @@ pub fn conflicting_list(seed: u64) -> Inspection {
 
 // One list of each kind.
 pub fn drawn_lists(seed: u64) -> List<Inspection> {
-  [true_history(seed), misread_history(seed), jumbled_list(seed)]
+  [true_history(seed), misread_history(seed), jumbled_list(seed), conflicting_list(seed)]
 }
 
 // Acts out a history in which reels are copied and scratched in any order. Then some reels are
