@@ -1,5 +1,81 @@
-// Why the warnings are those that README.md describes.
+// What follows from the rules in generations/rules.stet, and then the lemmas that show it, and that
+// show why the search finds the warnings that those rules ask for.
 part of generations
+
+// **With no missing footage, every generation is exact and has no warning.**
+pub proof fn only_missing_footage_widens_a_range(
+  family: Family,
+  generations: [Generation],
+  node: NodeId,
+) {
+  require are_generations_of(family, generations), node < family.nodes.size
+  require every flaw in family.inspection.flaws { not flaw.findings.has(:missing) }
+  decreases node
+  claim generations[node].least == generations[node].most
+    and generations[node].maybe_under.size == 0
+    and generations[node].maybe_had is none
+
+  prove every host in generations[node].maybe_under {
+    not is_possible_source(family, node, host) and not is_hidden_branch(family, node, host)
+  } by {
+    nothing_is_hidden(family, node, host)
+  }
+
+  if family.ancestors[node].last() is some(parent) {
+    parent_is_one_higher(family, node, parent)
+    only_missing_footage_widens_a_range(family, generations, parent)
+  }
+}
+
+// **Missing footage is never taken as clean.** `supposed` is any tree for the same list with one
+// missing finding read as copied. If that puts `lower` below the flaw's holder, with no new
+// contradiction, then its warning and its range allow for it.
+pub proof fn hidden_descent_is_allowed_for(
+  family: Family,
+  generations: [Generation],
+  supposed: Family,
+  id: FlawId,
+  lower: PrintId,
+  upper: PrintId,
+) {
+  spec flaws = family.inspection.flaws
+  spec reread = supposed.inspection.flaws
+
+  require are_generations_of(family, generations), id < flaws.size, reread.size == flaws.size
+  require flaws[id].findings.get(upper) is some(:physical),
+    flaws[id].findings.get(lower) is some(:missing)
+  require supposed.places.size == family.places.size
+  require every at, flaw in flaws {
+    reread[at].findings
+      == if at == id { flaw.findings.with_item_at(lower, :copied) } else { flaw.findings }
+  }
+
+  require is_above(supposed.nodes, supposed.places[upper], supposed.places[lower])
+  require not is_above(family.nodes, family.places[upper], family.places[lower])
+  require every at, flaw in flaws {
+    if contradicts(supposed.nodes, reread[at].findings) { contradicts(family.nodes, flaw.findings) }
+  }
+
+  claim generations[family.places[lower]].maybe_under.has(family.places[upper])
+  claim generations[family.places[lower]].most > generations[family.places[upper]].least
+
+  supposed_descent_meets_the_rule(family, supposed, id, lower, upper)
+}
+
+pub proof fn copy_ends_later(
+  family: Family,
+  generations: [Generation],
+  upper: NodeId,
+  lower: NodeId,
+) {
+  require are_generations_of(family, generations), is_above(family.nodes, upper, lower)
+  decreases lower
+  claim generations[upper].most < generations[lower].most
+
+  if family.ancestors[lower].last() is some(parent) and parent != upper {
+    copy_ends_later(family, generations, upper, parent)
+  }
+}
 
 // Known copies are only looked for below the print, and that's where they all are.
 proof fn known_copies_are_found(family: Family, print: PrintId, passed_on: [FlawId]) {
@@ -51,20 +127,6 @@ proof fn source_test_is_the_rule(
     == (not lacks_copied_flaw_of(flaws, lower, upper)
       and (every each in copies { not lacks_copied_flaw_of(flaws, each, upper) })
       and any id in damage[upper] { flaws.get(id)?.findings.get(lower) is some(:missing) })
-}
-
-spec fn is_mark_of(family: Family, source: Int, mark: Mark) -> Bool {
-  family.inspection.flaws.get(mark.flaw) is some(flaw)
-    and mark.origin.source == source
-    and mark.origin.first < mark.origin.end
-    and is_above(family.nodes, source, mark.origin.first)
-    and accounts_for(family.nodes, flaw.findings, source, mark.origin.first)
-}
-
-spec fn are_marks_of(family: Family, marks: [List<Mark>]) -> Bool {
-  every source, own in marks {
-    every mark in own { is_mark_of(family, source, mark) }
-  }
 }
 
 proof fn nothing_is_hidden(family: Family, node: NodeId, host: NodeId) {
