@@ -17,7 +17,7 @@ import ./trees { Node, accounts_for, contradicts, explains, fits, is_above, is_c
 pub data Generation {
   least: Size,
   most: Size,
-  // The branches that this node might belong in, because it's missing the footage that would tell.
+  // Its hosts, which it may belong under, since the footage that would tell is missing.
   maybe_under: List<NodeId>,
   // A flaw that it may have had from a lost source, if that would put it later than those do.
   maybe_had: FlawId?,
@@ -43,7 +43,7 @@ pub fn count_generations(family: Family, traces: [Trace]) -> List<Generation> {
   claim every node, generation in result { generation.least == family.ancestors[node].size }
   claim every generation in result { ends_below(family, generation.most, generation.maybe_under) }
 
-  marks = marks_by_source(family, traces)
+  passed = passed_flaws_by_source(family, traces)
   damage = family.inspection.physical_flaws_by_print()
   var generations = List<Generation>()
   for node in 0..family.nodes.size {
@@ -58,14 +58,8 @@ pub fn count_generations(family: Family, traces: [Trace]) -> List<Generation> {
         and every host in generation.maybe_under { may_be_under(family, done, host) }
     }
 
-    var maybe_under = possible_sources(family, traces, damage, node)
-    if family.parent(node) is some(parent) {
-      maybe_under.append(possible_hosts(family, marks, node, parent))
-    }
-
-    maybe_under.sort()
-    maybe_under.dedup()
-    generations.push(range_for(family, marks, generations, node, maybe_under))
+    maybe_under = hosts_of(family, traces, damage, passed, node)
+    generations.push(range_for(family, passed, generations, node, maybe_under))
   }
 
   generations

@@ -36,9 +36,9 @@ fn show_line(line: Line) {
   }
 }
 
-fn hanging(mark: Str, text: Str, style: Style) {
+fn hanging(bullet: Str, text: Str, style: Style) {
   ui.row(() => {
-    ui.label(mark, style: style, width: :fixed(2))
+    ui.label(bullet, style: style, width: :fixed(2))
     ui.text(text, style: style, width: :fill)
   })
 }

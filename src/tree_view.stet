@@ -22,17 +22,19 @@ pub fn show(study: Study, edit branches: Branches, scene: SceneId?, marked: Prin
   ui.with_size((columns, _) => {
     row = ui.list("tree", rows.size, before, at => {
       node = rows[at]
-      var marks = List<Run>()
+
+      // A print's badges are its rank and the mark for comparing.
+      var badges = List<Run>()
       if family.nodes[node].print is some(print) {
-        if ranking is some(candidates) { marks.push(rank_mark(candidates, print)) }
-        if marked == print { marks.push(Run { text: " ◆", style: marked_style }) }
+        if ranking is some(candidates) { badges.push(rank_badge(candidates, print)) }
+        if marked == print { badges.push(Run { text: " ◆", style: marked_style }) }
       }
 
       lines = joining_lines(family, node, columns / 2 / level_width)
 
       // A row is narrower than the list, which keeps room for its scroll bar.
       ui.with_size(height: :fixed(1), (width, _) => {
-        ui.styled_text(row_runs(family, branches, node, lines, marks, width), wraps: false)
+        ui.styled_text(row_runs(family, branches, node, lines, badges, width), wraps: false)
       })
     })
 
@@ -46,25 +48,25 @@ pub fn show(study: Study, edit branches: Branches, scene: SceneId?, marked: Prin
 }
 
 // If the row doesn't fit, a closed branch's count is left out, and then the name is cut short. The
-// marks after them never are, since "#12 part" mustn't read as "#1".
+// badges after them never are, since "#12 part" mustn't read as "#1".
 fn row_runs(
   family: Family,
   branches: Branches,
   node: NodeId,
   lines: Str,
-  marks: [Run],
+  badges: [Run],
   width: Size,
 ) -> List<Run> {
   is_closed = branches.is_closed(family, node)
-  marker = if is_closed { "▸" } else if family.nodes[node].descendants > 0 { "▾" } else { "•" }
+  symbol = if is_closed { "▸" } else if family.nodes[node].descendants > 0 { "▾" } else { "•" }
   style = if family.nodes[node].print is none {
     Style { color: :cyan, italic: true }
   } else {
     Style { bold: true }
   }
 
-  room = max(width - tui.display_width(lines) - tui.row_width(marks), 0)
-  name = "{marker} {family.name(node)}"
+  room = max(width - tui.display_width(lines) - tui.row_width(badges), 0)
+  name = "{symbol} {family.name(node)}"
   var runs: List<Run> = [
     Run { text: lines, style: faint },
     Run { text: tui.truncate(name, room), style },
@@ -75,10 +77,10 @@ fn row_runs(
     if tui.display_width(name + count) <= room { runs.push(Run { text: count, style: faint }) }
   }
 
-  runs + marks
+  runs + badges
 }
 
-fn rank_mark(candidates: [Candidate], print: PrintId) -> Run {
+fn rank_badge(candidates: [Candidate], print: PrintId) -> Run {
   candidate = candidates.first_where(each => each.print == print)
     else return Run { text: " missing", style: faint }
   rank = scenes.rank_of(candidates, candidate)

@@ -87,7 +87,7 @@ test "the screen has each print once, and below none whose copied flaws it lacks
   }
 }
 
-// Each row from its marker on, without the scroll bar.
+// Each row from its symbol on, without the scroll bar.
 fn narrowed_rows(study: Study, take branches: Branches, size: (Int, Int)) -> List<Text> {
   var session = ui.Session.new(size)
   frame = session.render((edit provider) => with ui.View = edit provider {
@@ -95,8 +95,8 @@ fn narrowed_rows(study: Study, take branches: Branches, size: (Int, Int)) -> Lis
   })
 
   frame.text().lines().filter_map(row => {
-    marked = row.replace("▾", "•").replace("▸", "•")
-    marked.cut_text("• ").1.map(rest => "{rest.trim_suffix("┃").trim_end()}")
+    plain = row.replace("▾", "•").replace("▸", "•")
+    plain.cut_text("• ").1.map(rest => "{rest.trim_suffix("┃").trim_end()}")
   })
 }
 

@@ -3,12 +3,12 @@ part of generations
 
 fn range_for(
   family: Family,
-  marks: [List<Mark>],
+  passed: [List<PassedFlaw>],
   earlier: [Generation],
   node: NodeId,
   take maybe_under: List<NodeId>,
 ) -> Generation {
-  proved require are_marks_of(family, marks)
+  proved require are_passed_flaws_of(family, passed)
   claim result.maybe_under == old maybe_under and result.least == family.ancestors[node].size
   claim is_right_range(family, earlier, node, result)
     and ends_below(family, result.most, result.maybe_under)
@@ -20,19 +20,19 @@ fn range_for(
     most = max(most, generation_under(family, earlier, node, host))
   }
 
-  (end, maybe_had) = allow_for_hidden_flaws(family, marks, earlier, node, most)
+  (end, maybe_had) = allow_for_hidden_flaws(family, passed, earlier, node, most)
   Generation { least: family.ancestors[node].size, most: end, maybe_under, maybe_had }
 }
 
 // Returns where a range that reaches `most` has to end, and the flaw that makes that later, if any.
 fn allow_for_hidden_flaws(
   family: Family,
-  marks: [List<Mark>],
+  passed: [List<PassedFlaw>],
   earlier: [Generation],
   node: NodeId,
   most: Size,
 ) -> (Size, FlawId?) {
-  proved require are_marks_of(family, marks)
+  proved require are_passed_flaws_of(family, passed)
   claim if result.1 is some(id) {
     result.0 > most and ends_at_flaw(family, earlier, node, id, result.0)
   } else {
@@ -40,13 +40,13 @@ fn allow_for_hidden_flaws(
   }
 
   var end = most, hidden: FlawId? = none
-  for source, own in marks {
+  for source, own in passed {
     is_in_line = family.holds(source, node) or family.holds(node, source)
     moved = generation_under(family, earlier, node, if is_in_line { node } else { source })
     if moved <= end { continue }
-    mark = own.first_where(each => may_have_had(family, marks, node, each)) else continue
-    prove is_hidden_flaw(family, node, mark.flaw, source)
-    (end, hidden) = (moved, mark.flaw)
+    flaw = own.first_where(each => may_move_down(family, passed, node, each)) else continue
+    prove is_hidden_flaw(family, node, flaw.id, source)
+    (end, hidden) = (moved, flaw.id)
   }
 
   (end, hidden)

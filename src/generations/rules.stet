@@ -49,7 +49,7 @@ pub spec fn may_be_copy_of(family: Family, lower: Int, upper: Int) -> Bool {
     }
 }
 
-spec fn is_possible_source(family: Family, node: Int, host: Int) -> Bool {
+spec fn is_host_by_physical_flaw(family: Family, node: Int, host: Int) -> Bool {
   opaque
   family.nodes.get(node)?.print is some(lower)
     and family.nodes.get(host)?.print is some(upper)
@@ -63,7 +63,7 @@ spec fn are_apart(nodes: [Node], one: Int, other: Int) -> Bool {
 
 // The host, in another branch, passed on a flaw that fits the tree, and every print in the node's
 // branch is missing that spot.
-spec fn is_hidden_branch(family: Family, node: Int, host: Int) -> Bool {
+spec fn is_host_in_other_branch(family: Family, node: Int, host: Int) -> Bool {
   opaque
   nodes = family.nodes
   0 <= node < nodes.size and are_apart(nodes, node, host) and any flaw in family.inspection.flaws {
@@ -78,10 +78,10 @@ spec fn is_hidden_branch(family: Family, node: Int, host: Int) -> Bool {
 
 spec fn is_right_warning(family: Family, node: Int, hosts: [NodeId]) -> Bool {
   (every host: NodeId {
-    if is_possible_source(family, node, host) { hosts.has(host) }
+    if is_host_by_physical_flaw(family, node, host) { hosts.has(host) }
   })
     and every host in hosts {
-      is_possible_source(family, node, host) or is_hidden_branch(family, node, host)
+      is_host_by_physical_flaw(family, node, host) or is_host_in_other_branch(family, node, host)
     }
 }
 

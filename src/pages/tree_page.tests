@@ -88,7 +88,7 @@ test "a narrowed tree's evidence has only that scene's flaws and missing footage
     == "• The storm: 5 of 5 flaws can't be checked"
 }
 
-test "a narrowed tree marks each print's rank, and selects the nearest" (seed: u64) {
+test "a narrowed tree shows each print's rank, and selects the nearest" (seed: u64) {
   list = jumbled_list(seed)
   study = Study.new(list)
   scene = Int(seed % 3)
@@ -96,13 +96,13 @@ test "a narrowed tree marks each print's rank, and selects the nearest" (seed: u
   screen = Sitting.new(list, roomy).narrow_to(scene)
   rows = screen.left_panel().rows
   for print, name in list.prints {
-    mark = match candidates.first_where(candidate => candidate.print == print) {
+    badge = match candidates.first_where(candidate => candidate.print == print) {
       some(found) =>
         "#{scenes.rank_of(candidates, found)}{if found.missing > 0 { " part" } else { "" }}"
       none => "missing"
     }
 
-    expect rows.count(row => row.ends_with(" {name} {mark}")) == 1
+    expect rows.count(row => row.ends_with(" {name} {badge}")) == 1
   }
 
   if candidates.first() is some(best) {

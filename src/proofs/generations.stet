@@ -16,7 +16,8 @@ pub proof fn only_missing_footage_widens_a_range(
     and generations[node].maybe_had is none
 
   prove every host in generations[node].maybe_under {
-    not is_possible_source(family, node, host) and not is_hidden_branch(family, node, host)
+    not is_host_by_physical_flaw(family, node, host)
+      and not is_host_in_other_branch(family, node, host)
   } by {
     nothing_is_hidden(family, node, host)
   }
@@ -109,7 +110,7 @@ proof fn copy_is_below(family: Family, findings: [Finding], lower: PrintId, uppe
   claim is_above(family.nodes, family.places[upper], family.places[lower])
 }
 
-proof fn source_test_is_the_rule(
+proof fn host_test_is_the_rule(
   family: Family,
   damage: [List<FlawId>],
   copies: [PrintId],
@@ -132,8 +133,8 @@ proof fn source_test_is_the_rule(
 proof fn nothing_is_hidden(family: Family, node: NodeId, host: NodeId) {
   require node < family.nodes.size
   require every flaw in family.inspection.flaws { not flaw.findings.has(:missing) }
-  claim not is_possible_source(family, node, host)
-  claim not is_hidden_branch(family, node, host)
+  claim not is_host_by_physical_flaw(family, node, host)
+  claim not is_host_in_other_branch(family, node, host)
 
   // A branch's last node is a surviving print, and so has a finding for every flaw.
   prove family.nodes[node + family.nodes[node].descendants].print is not none
