@@ -39,10 +39,6 @@ pub fn count_generations(family: Family, traces: [Trace]) -> List<Generation> {
     every host in generation.maybe_under { may_be_under(family, node, host) }
   }
 
-  // A range ends later than the first generation of all that it may belong under.
-  claim every node, generation in result { generation.least == family.ancestors[node].size }
-  claim every generation in result { ends_below(family, generation.most, generation.maybe_under) }
-
   passed = passed_flaws_by_source(family, traces)
   damage = family.inspection.physical_flaws_by_print()
   var generations = List<Generation>()

@@ -19,6 +19,7 @@ spec fn may_be_under(family: Family, node: Int, host: Int) -> Bool {
   }
 }
 
+// A range ends later than the first generation of all that it may belong under.
 spec fn ends_below(family: Family, most: Int, hosts: [NodeId]) -> Bool {
   every host in hosts {
     host < family.ancestors.size and most > family.ancestors[host].size
