@@ -53,7 +53,7 @@ pub fn compare(
 
   (first, second) = (min(one, other), max(one, other))
   shared = inspection.flaws.count(flaw => {
-    flaw.is_in(scene) and is_present(flaw.findings[first]) and is_present(flaw.findings[second])
+    flaw.is_in(scene) and flaw.findings[first].is_present() and flaw.findings[second].is_present()
   })
 
   Comparison {
@@ -75,14 +75,12 @@ fn side_of(inspection: Inspection, print: PrintId, other: PrintId, scene: SceneI
       == inspection.flaws[..id].count(done => seen(done, scene, print) is some(:missing))
 
     if not flaw.is_in(scene) { continue }
-    if is_present(flaw.findings[print]) and flaw.findings[other] is :absent { own.push(id) }
+    if flaw.findings[print].is_present() and flaw.findings[other] is :absent { own.push(id) }
     if flaw.findings[print] is :missing { missing += 1 }
   }
 
   Side { print, own, missing }
 }
-
-fn is_present(finding: Finding) -> Bool { finding is :physical | :copied }
 
 // Returns none if neither is.
 pub fn Comparison.cleaner(self) -> PrintId? {

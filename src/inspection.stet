@@ -18,11 +18,29 @@ pub data Flaw { name: Text, scene: SceneId, findings: List<Finding> }
 // Gives one print a new finding for one flaw.
 pub data Change { flaw: FlawId, print: PrintId, to: Finding }
 
+// Whether the print shows the flaw, in either form. One that does is a bearer.
+pub fn Finding.is_present(self) -> Bool { self is :physical | :copied }
+
 // Whether a print with this finding can't have inherited the flaw. Where the damage is physical it
 // began on that reel, so it wasn't inherited.
 pub table Finding.rules_out_inheriting(self) -> Bool {
   :absent or :physical => true
   :copied or :missing  => false
+}
+
+// The prints that can't have inherited it, which are barred from being below any that has it
+// copied.
+pub fn Flaw.barred_prints(self) -> BitSet {
+  claim every print: PrintId {
+    result.has(print) == (@findings.get(print) is some(:absent | :physical))
+  }
+
+  var barred = BitSet.new()
+  for print, finding in @findings {
+    if finding.rules_out_inheriting() { barred.add(print) }
+  }
+
+  barred
 }
 
 // Whether this flaw shows that `lower` wasn't made from `upper`. A physical flaw of `upper` shows
@@ -50,14 +68,15 @@ pub type Inspection {
   pub readonly prints: List<Text>,
   pub readonly scenes: List<Text>,
   pub readonly flaws: List<Flaw>,
-  // The answers of `may_descend`, which the search for a tree asks for many times over.
-  descents: List<List<Bool>>,
+  // For each print, those that can't be below it. The search for a tree asks many times over.
+  barred: List<BitSet>,
 }
   claim @prints.size > 0
   claim every flaw in @flaws { flaw.findings.size == @prints.size }
-  claim @descents.size == @prints.size and every row in @descents { row.size == @prints.size }
-  claim every lower, row in @descents {
-    every upper, allowed in row { allowed == not lacks_copied_flaw_of(@flaws, lower, upper) }
+  claim @barred.size == @prints.size and every upper, prints in @barred {
+    every lower: PrintId {
+      prints.has(lower) == lacks_copied_flaw_of(@flaws, lower, upper)
+    }
   }
 
 // Some flaw is copied in `upper`, and `lower` has that footage but not the copied flaw.
@@ -77,8 +96,7 @@ pub fn Inspection.new(
   require flaws.all(flaw => flaw.findings.size == prints.size and flaw.scene < scenes.size)
 
   barred = barred_from_below(flaws, prints.size)
-  descents = List.filled_by(prints.size, lower => barred.map(each => not each.has(lower)))
-  Inspection { prints, scenes, flaws, descents }
+  Inspection { prints, scenes, flaws, barred }
 }
 
 // For each print, those that lack one of its copied flaws.
@@ -92,9 +110,9 @@ fn barred_from_below(flaws: [Flaw], print_count: Size) -> List<BitSet> {
 
   var barred = List.filled(print_count, BitSet.new())
   for flaw in flaws {
-    lackers = BitSet.of(flaw.prints_with(:absent) + flaw.prints_with(:physical))
+    prints = flaw.barred_prints()
     for upper, finding in flaw.findings {
-      if finding is :copied { barred[upper].add_all(lackers) }
+      if finding is :copied { barred[upper].add_all(prints) }
     }
   }
 
@@ -132,7 +150,7 @@ pub fn Inspection.may_descend(self, lower: PrintId, upper: PrintId) -> Bool {
   // Missing footage never stands in the way.
   claim result == not lacks_copied_flaw_of(@flaws, lower, upper)
 
-  @descents[lower][upper]
+  not @barred[upper].has(lower)
 }
 
 pub fn Inspection.print_ids(self) -> List<PrintId> {

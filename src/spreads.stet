@@ -2,6 +2,8 @@
 import bitset { BitSet }
 import ./inspection { Finding, PrintId }
 
+// The bearers show the flaw in either form, and the lackers have it absent. A print that's missing
+// the footage is neither.
 pub type Spread { pub readonly bearers: BitSet, pub readonly lackers: BitSet }
 
 // Two flaws that are seen together clash if each is also seen without the other, and agree if
@@ -16,7 +18,7 @@ pub fn Spread.new(findings: [Finding]) -> Spread {
 
   var bearers = BitSet.new(), lackers = BitSet.new()
   for print, finding in findings {
-    if finding is :physical | :copied { bearers.add(print) }
+    if finding.is_present() { bearers.add(print) }
     if finding is :absent { lackers.add(print) }
   }
 

@@ -8,15 +8,14 @@ import ./study { Study }
 pub data Spot { flaw: FlawId, print: PrintId }
 
 // A flaw's findings, in a form that's quick to compare with another's.
-data Profile { spread: Spread, holders: List<PrintId>, copied: BitSet, uninherited: BitSet }
+data Profile { spread: Spread, holders: List<PrintId>, copied: BitSet, barred: BitSet }
 
 fn Profile.new(flaw: Flaw) -> Profile {
-  holders = flaw.prints_with(:physical)
   Profile {
     spread: Spread.new(flaw.findings),
-    holders,
+    holders: flaw.prints_with(:physical),
     copied: BitSet.of(flaw.prints_with(:copied)),
-    uninherited: BitSet.of(holders + flaw.prints_with(:absent)),
+    barred: flaw.barred_prints(),
   }
 }
 
@@ -59,8 +58,8 @@ fn conflicts_of(own: Profile, profiles: [Profile]) -> List<Conflict> {
 
     // The other flaw bars a copy of this one from being below the print on which it's physical.
     for holder in own.holders {
-      if theirs.copied.has(holder) and own.copied.has_any(theirs.uninherited) {
-        prints: List<PrintId> = [holder] + only_shared(own.copied, theirs.uninherited)
+      if theirs.copied.has(holder) and own.copied.has_any(theirs.barred) {
+        prints: List<PrintId> = [holder] + only_shared(own.copied, theirs.barred)
         conflicts.push(Conflict { other, prints })
       }
     }
