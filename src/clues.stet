@@ -7,7 +7,9 @@ pub type Clue {
   pub readonly findings: List<Finding>,
   // The print on which the flaw is physical, if that one survives.
   pub readonly holder: PrintId?,
-  // The prints that show the flaw in either form.
+  // The prints that show the flaw in either form. `spread` has them too, as a set that's quick to
+  // compare with others. The search for a tree also goes through them one by one, and doing that
+  // from the set makes a list with many conflicts about a tenth slower.
   pub readonly bearers: List<PrintId>,
   pub readonly spread: Spread,
 } where bearers.size > 0
