@@ -3,6 +3,9 @@ import bitset { BitSet }
 import ./inspection { Finding, Flaw, Inspection, PrintId, lacks_copied_flaw_of }
 import ./spreads { Spread }
 
+// A position in a list of clues.
+pub type ClueId = Size
+
 pub type Clue {
   pub readonly findings: List<Finding>,
   // The print on which the flaw is physical, if that one survives.

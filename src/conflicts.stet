@@ -1,118 +1,145 @@
-// Decides which clues the tree follows, when no tree explains them all.
+// Decides which clues the tree follows, when no tree explains them all. It takes the three steps of
+// README.md's "When flaws conflict", and uses its words. Clues conflict if no tree explains them
+// all. Two that clash always do, and so may three or more of which no two clash.
 //
-// A clue is known here by its position. If several have the same findings, the first stands for
-// them all.
+// If several clues have the same findings, the first stands for them all.
 part of grouping
 
-// Exchanges get as many searches for a tree as were made before them, and this many more. On a list
-// that's mostly conflicts, trying them all would take hundreds of times as long as the rest.
+// Step 3 gets as many searches for a tree as were made before it, and this many more. On a list
+// that's mostly conflicts, trying every exchange would take hundreds of times as long as the rest.
 const spare_searches = 200
 
+// Its sets are of ClueIds.
 type Contest {
   inspection: read Inspection,
   clues: [Clue],
   // For each clue, how many it stands for.
   weights: List<Size>,
   // For each clue, those that it clashes with.
-  rivals: List<BitSet>,
+  clashes: List<BitSet>,
+  // How many searches for a tree have been made.
   searches: Size = 0,
 }
   claim are_coherent(@clues, @inspection.prints.size)
 
 // Returns clues that have a tree, and that wouldn't with any other added.
-fn clues_to_follow(inspection: Inspection, clues: [Clue]) -> List<Size> {
+fn clues_to_follow(inspection: Inspection, clues: [Clue]) -> List<ClueId> {
   proved require are_coherent(clues, inspection.prints.size)
 
   weights = weights_of(clues)
-  distinct = List.filled_by(clues.size, at => Size(at)).filter(at => weights[at] > 0)
+  distinct = List.filled_by(clues.size, id => ClueId(id)).filter(id => weights[id] > 0)
 
   // Those that fit any tree stay out, so that they can't even change how many searches are left.
-  entrants = distinct.filter(at => not clues[at].fits_any_tree())
-  var contest = Contest { inspection, clues, weights, rivals: rivals_among(clues, entrants) }
-  contest.winners(entrants).list() + distinct.filter(at => clues[at].fits_any_tree())
+  contested = distinct.filter(id => not clues[id].fits_any_tree())
+  var contest = Contest { inspection, clues, weights, clashes: clashes_among(clues, contested) }
+  contest.decide(contested).list() + distinct.filter(id => clues[id].fits_any_tree())
 }
 
 fn weights_of(clues: [Clue]) -> List<Size> {
-  var weights = List.filled(clues.size, Size(0)), firsts = Map<List<Finding>, Size>()
-  for at, clue in clues { weights[firsts.get_or_insert(clue.findings, at)] += 1 }
+  var weights = List.filled(clues.size, Size(0)), firsts = Map<List<Finding>, ClueId>()
+  for id, clue in clues { weights[firsts.get_or_insert(clue.findings, id)] += 1 }
   weights
 }
 
-fn rivals_among(clues: [Clue], entrants: [Size]) -> List<BitSet> {
-  var rivals = List.filled(clues.size, BitSet.new())
-  for done, later in entrants {
-    for earlier in entrants[..done] {
+fn clashes_among(clues: [Clue], contested: [ClueId]) -> List<BitSet> {
+  var clashes = List.filled(clues.size, BitSet.new())
+  for done, later in contested {
+    for earlier in contested[..done] {
       if clues[later].spread.relation_to(clues[earlier].spread) is :clashing {
-        rivals[later].add(earlier)
-        rivals[earlier].add(later)
+        clashes[later].add(earlier)
+        clashes[earlier].add(later)
       }
     }
   }
 
-  rivals
+  clashes
 }
 
-fn Contest.winners(edit self, entrants: [Size]) -> BitSet {
-  everyone = BitSet.of(entrants)
-  if @culprits(everyone, entrants.filter(at => @weights[at] == 1)).last() is some(latest) {
-    return without(everyone, [latest])
-  }
+// Returns the clues to follow.
+fn Contest.decide(edit self, contested: [ClueId]) -> BitSet {
+  if @leave_out_one(contested) is some(others) { return others }
 
-  doubts = List.filled_by(@clues.size, at => @doubt(at))
-  order = entrants.sorted_by(at => doubts[at])
+  order = @order_of_trust(contested)
   var followed = BitSet.new()
-  @add_what_fits(order, edit followed)
-
-  limit = 2 * @searches + spare_searches
-  while @make_exchanges(order, edit followed, limit) { @add_what_fits(order, edit followed) }
+  @take_in_order(order, edit followed)
+  @exchange_for_more(order, edit followed)
   followed
 }
 
-// How many clues clash with this one for each that supports it, counting itself. To support it, a
-// clue has to agree with it and clash with all of its rivals. Missing footage can make a clue agree
-// with one side when it would fit the other just as well.
-fn Contest.doubt(self, at: Size) -> F64 {
-  rival = @rivals[at].last() else return 0.0
-  supporters = @rivals[rival].list().filter(other => {
-    @clues[at].spread.relation_to(@clues[other].spread) is :agreeing
-      and @rivals[other].has_all(@rivals[at])
-  })
-
-  F64(@weight_of(@rivals[at].list())) / F64(@weight_of(supporters))
+// Step 1. If leaving out one flaw would settle every conflict, returns all the other clues. If
+// several would, the last is left out. A clue that stands for several flaws isn't one flaw.
+fn Contest.leave_out_one(edit self, contested: [ClueId]) -> BitSet? {
+  all = BitSet.of(contested)
+  single = contested.filter(id => @weights[id] == 1)
+  last = try @each_that_settles(all, single).last()
+  without(all, [last])
 }
 
-// Follows each candidate in turn, unless that would leave no tree. Trying half at a time has the
-// same result as one at a time, and is much quicker when most fit.
-fn Contest.add_what_fits(edit self, candidates: [Size], edit followed: BitSet) {
-  hopefuls = candidates.filter(at => not followed.has(at) and not @rivals[at].has_any(followed))
-  if hopefuls.is_empty() { return }
+// Step 2 begins with this order. The most trusted come first, and among equals the earlier.
+fn Contest.order_of_trust(self, contested: [ClueId]) -> List<ClueId> {
+  doubts = List.filled_by(@clues.size, id => @doubt(id))
+  contested.sorted_by(id => doubts[id])
+}
 
-  all = along_with(followed, hopefuls)
+// How many clues clash with this one for each that supports it, counting itself. To support it, a
+// clue has to agree with it and clash with all that it does. Missing footage can make a clue agree
+// with one side when it would fit the other just as well.
+fn Contest.doubt(self, id: ClueId) -> F64 {
+  // A supporter clashes with every opponent, so the clashes of any one of those include them all.
+  opponent = @clashes[id].last() else return 0.0
+  supporters = @clashes[opponent].list().filter(other => {
+    @clues[id].spread.relation_to(@clues[other].spread) is :agreeing
+      and @clashes[other].has_all(@clashes[id])
+  })
+
+  F64(@weight_of(@clashes[id].list())) / F64(@weight_of(supporters))
+}
+
+// Step 2. Follows each clue in turn, unless it conflicts with those that are followed. Trying half
+// at a time has the same result as one at a time, and is much quicker when most fit.
+fn Contest.take_in_order(edit self, order: [ClueId], edit followed: BitSet) {
+  waiting = order.filter(id => not followed.has(id) and not @clashes[id].has_any(followed))
+  if waiting.is_empty() { return }
+
+  all = along_with(followed, waiting)
   if @have_tree(all) {
     followed = all
-  } else if hopefuls.size > 1 {
-    half = hopefuls.size / 2
-    @add_what_fits(hopefuls[..half], edit followed)
-    @add_what_fits(hopefuls[half..], edit followed)
+  } else if waiting.size > 1 {
+    half = waiting.size / 2
+    @take_in_order(waiting[..half], edit followed)
+    @take_in_order(waiting[half..], edit followed)
   }
 }
 
-// Drops a clue for a greater number that it alone keeps out, and returns whether it did so for any.
-// The order of trust can't see to that, since clues can conflict though no two of them clash.
-fn Contest.make_exchanges(edit self, order: [Size], edit followed: BitSet, limit: Int) -> Bool {
-  var kept_out_by = Map<Size, List<Size>>(), has_changed = false
-  for hopeful in order {
-    if @searches >= limit { break }
-    if followed.has(hopeful) or @rivals[hopeful].count_shared(followed) > 1 { continue }
-    knot = @knot_in(along_with(followed, [hopeful])) else {
-      followed.add(hopeful)  // An earlier exchange has made room for it.
+// Step 3. Drops a clue for a greater number that it alone keeps out, until there's none to drop or
+// the searches run out. The order of trust can't see to that, since it only knows of clashes.
+fn Contest.exchange_for_more(edit self, order: [ClueId], edit followed: BitSet) {
+  max_searches = 2 * @searches + spare_searches
+  while @exchange_round(order, edit followed, max_searches) { @take_in_order(order, edit followed) }
+}
+
+// Goes once through the clues that are left out, and returns whether it made any exchange. A
+// blocker is a followed clue that alone keeps one of them out.
+fn Contest.exchange_round(
+  edit self,
+  order: [ClueId],
+  edit followed: BitSet,
+  max_searches: Int,
+) -> Bool {
+  var kept_out_by = Map<ClueId, List<ClueId>>(), has_changed = false
+  for left_out in order {
+    if @searches >= max_searches { break }
+    if followed.has(left_out) or @clashes[left_out].count_shared(followed) > 1 { continue }
+    conflict = @conflict_in(along_with(followed, [left_out])) else {
+      followed.add(left_out)  // An earlier exchange has made room for it.
       continue
     }
 
-    for _, culprit in reverse @culprits(BitSet.of(knot), knot.filter(at => at != hopeful)) {
-      edit kept_out = kept_out_by.get_or_insert(culprit, [])
-      kept_out.push(hopeful)
-      followed = @exchanged(followed, culprit, kept_out) else continue
+    blockers = @each_that_settles(BitSet.of(conflict), conflict.filter(id => id != left_out))
+    for _, blocker in reverse blockers {
+      edit kept_out = kept_out_by.get_or_insert(blocker, [])
+      kept_out.push(left_out)
+      followed = @exchanged(followed, blocker, kept_out) else continue
       has_changed = true
       break
     }
@@ -122,47 +149,49 @@ fn Contest.make_exchanges(edit self, order: [Size], edit followed: BitSet, limit
 }
 
 // Returns none unless more clues would be followed than are now.
-fn Contest.exchanged(edit self, followed: BitSet, culprit: Size, kept_out: [Size]) -> BitSet? {
-  if @weight_of(kept_out) <= @weights[culprit] { return none }
+fn Contest.exchanged(edit self, followed: BitSet, blocker: ClueId, kept_out: [ClueId]) -> BitSet? {
+  if @weight_of(kept_out) <= @weights[blocker] { return none }
 
-  var after = without(followed, [culprit])
-  @add_what_fits(kept_out, edit after)
+  var after = without(followed, [blocker])
+  @take_in_order(kept_out, edit after)
   if @weight_of(after.list()) > @weight_of(followed.list()) { after } else { none }
 }
 
-// Returns each suspect without which the other conflicting clues have a tree. If leaving out many
-// isn't enough, none of those is a culprit, so most are cleared together.
-fn Contest.culprits(edit self, conflicting: BitSet, suspects: [Size]) -> List<Size> {
-  if not @have_tree(without(conflicting, suspects)) { return [] }
-  if suspects.size <= 1 { return copy suspects }
+// Returns each candidate without which the other conflicting clues have a tree. If leaving out many
+// isn't enough, no one of them is, so most are ruled out together.
+fn Contest.each_that_settles(edit self, conflicting: BitSet, candidates: [ClueId]) -> List<ClueId> {
+  if not @have_tree(without(conflicting, candidates)) { return [] }
+  if candidates.size <= 1 { return copy candidates }
 
-  half = suspects.size / 2
-  @culprits(conflicting, suspects[..half]) + @culprits(conflicting, suspects[half..])
+  half = candidates.size / 2
+  @each_that_settles(conflicting, candidates[..half])
+    + @each_that_settles(conflicting, candidates[half..])
 }
 
 // Most conflicts are clashes, which take no search to find.
 fn Contest.have_tree(edit self, chosen: BitSet) -> Bool {
-  not chosen.list().any(at => @rivals[at].has_any(chosen)) and @knot_in(chosen) is none
+  not chosen.list().any(id => @clashes[id].has_any(chosen)) and @conflict_in(chosen) is none
 }
 
-fn Contest.knot_in(edit self, chosen: BitSet) -> List<Size>? {
+// Returns some of the chosen clues that conflict among themselves, or none if they have a tree.
+fn Contest.conflict_in(edit self, chosen: BitSet) -> List<ClueId>? {
   open = chosen.list()
-  if open.any(at => at >= @clues.size) { panic("only clues are chosen") }
+  if open.any(id => id >= @clues.size) { panic("only clues are chosen") }
 
   @searches += 1
-  find_knot(@inspection, @clues, Group { prints: @inspection.print_ids(), open })
+  find_conflict(@inspection, @clues, Group { prints: @inspection.print_ids(), open })
 }
 
-fn Contest.weight_of(self, chosen: [Size]) -> Int { chosen.sum(at => Int(@weights[at])) }
+fn Contest.weight_of(self, chosen: [ClueId]) -> Int { chosen.sum(id => Int(@weights[id])) }
 
-fn along_with(chosen: BitSet, more: [Size]) -> BitSet {
+fn along_with(chosen: BitSet, more: [ClueId]) -> BitSet {
   var all = copy chosen
-  for at in more { all.add(at) }
+  for id in more { all.add(id) }
   all
 }
 
-fn without(chosen: BitSet, dropped: [Size]) -> BitSet {
+fn without(chosen: BitSet, dropped: [ClueId]) -> BitSet {
   var rest = copy chosen
-  for at in dropped { rest.remove(at) }
+  for id in dropped { rest.remove(id) }
   rest
 }

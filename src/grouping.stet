@@ -7,7 +7,7 @@ part conflicts, proofs/grouping_fits, proofs/grouping_succeeds
 
 import bitset { BitSet }
 import graph
-import ./clues { Clue, are_clues_of, are_coherent, gather, is_coherent, is_regular }
+import ./clues { Clue, ClueId, are_clues_of, are_coherent, gather, is_coherent, is_regular }
 import ./histories { History, flaw_begins_once, flaws_are_inherited, has_history }
 import ./inspection { Finding, Flaw, Inspection, PrintId, lacks_copied_flaw_of }
 import ./trees {
@@ -35,8 +35,8 @@ spec fn may_head(flaws: [Flaw], head: PrintId, prints: [PrintId]) -> Bool {
   prints.has(head) and every print in prints { not lacks_copied_flaw_of(flaws, print, head) }
 }
 
-// Some prints, and the positions of their clues that aren't settled yet.
-data Group { prints: List<PrintId>, open: List<Size> }
+// Some prints, and those of their clues that aren't settled yet.
+data Group { prints: List<PrintId>, open: List<ClueId> }
 
 data Fork { head: PrintId?, branches: List<Group> }
 
@@ -133,12 +133,14 @@ fn grow(inspection: Inspection, clues: [Clue], group: Group) -> List<Node>? {
 
 // Searches as `grow` does, without building the tree. If a group can't be taken apart, it returns
 // that group's open clues, which conflict whatever the other clues say.
-fn find_knot(inspection: Inspection, clues: [Clue], group: Group) -> List<Size>? {
+fn find_conflict(inspection: Inspection, clues: [Clue], group: Group) -> List<ClueId>? {
   proved require has_no_repeats(group.prints) and has_its_bearers(clues, group.prints, group.open)
 
   fork = find_fork(inspection, clues, group) else return group.open
   for branch in fork.branches {
-    if branch.open.size > 0 and find_knot(inspection, clues, branch) is some(knot) { return knot }
+    if branch.open.size > 0 and find_conflict(inspection, clues, branch) is some(found) {
+      return found
+    }
   }
 
   none
@@ -278,7 +280,7 @@ fn branches_under(
 fn next_copies(
   clues: [Clue],
   prints: [PrintId],
-  open: [Size],
+  open: [ClueId],
   head: PrintId,
 ) -> (List<Group>, Group) {
   proved require has_its_bearers(clues, prints, open)
@@ -331,12 +333,12 @@ fn sole_late_copy(clues: [Clue], parts: [Group], head: PrintId) -> Size? {
 }
 
 // Separates the prints into the smallest groups that keep each open clue's bearers together.
-fn split(clues: [Clue], prints: [PrintId], open: [Size]) -> List<Group> {
+fn split(clues: [Clue], prints: [PrintId], open: [ClueId]) -> List<Group> {
   proved require has_its_bearers(clues, prints, open)
   claim parts_within(result, prints)
   claim every print: PrintId { times_grouped(result, print) == prints.count_of(print) }
   claim have_their_bearers(clues, result) and every part in result { holds_together(clues, part) }
-  claim every at: Size { is_open_in(result, at) == open.has(at) }
+  claim every at: ClueId { is_open_in(result, at) == open.has(at) }
 
   var tied = tie_bearers(clues, open)
   spec ties = tied
@@ -358,7 +360,7 @@ fn split(clues: [Clue], prints: [PrintId], open: [Size]) -> List<Group> {
     invariant every each: PrintId { times_grouped(parts, each) == prints.count_of(each) }
     invariant are_filed(prints, ties, positions, parts) and are_sets(ties, positions, parts)
     invariant have_their_bearers(clues, parts)
-    invariant every each: Size { is_open_in(parts, each) == open[..done].has(each) }
+    invariant every each: ClueId { is_open_in(parts, each) == open[..done].has(each) }
 
     position =
       positions.get(tied.find(clues[at].bearers[0])) else panic("a bearer is in its clue's group")
@@ -373,7 +375,7 @@ fn split(clues: [Clue], prints: [PrintId], open: [Size]) -> List<Group> {
   parts
 }
 
-fn tie_bearers(clues: [Clue], open: [Size]) -> graph.UnionFind {
+fn tie_bearers(clues: [Clue], open: [ClueId]) -> graph.UnionFind {
   claim every at in open {
     clues.get(at) is some(clue) and are_tied(result, clue.bearers[0], clue.bearers)
   }

@@ -6,7 +6,7 @@
 part of grouping
 
 // The group has every print that shows one of its open clues.
-spec fn has_its_bearers(clues: [Clue], prints: [PrintId], open: [Size]) -> Bool {
+spec fn has_its_bearers(clues: [Clue], prints: [PrintId], open: [ClueId]) -> Bool {
   every at in open {
     clues.get(at) is some(clue)
       and is_coherent(clue)
@@ -22,7 +22,7 @@ spec fn has_no_repeats(prints: [PrintId]) -> Bool {
   every print: PrintId { prints.count_of(print) <= 1 }
 }
 
-spec fn is_open_in(parts: [Group], at: Size) -> Bool {
+spec fn is_open_in(parts: [Group], at: ClueId) -> Bool {
   any part in parts { part.open.has(at) }
 }
 
@@ -53,13 +53,13 @@ spec fn is_settled_before(
     }
 }
 
-spec fn is_dealt_with(findings: [Finding], at: Size, head: PrintId?, branches: [Group]) -> Bool {
+spec fn is_dealt_with(findings: [Finding], at: ClueId, head: PrintId?, branches: [Group]) -> Bool {
   opaque
   is_open_in(branches, at)
     or any first in 0..branches.size + 1 { is_settled_before(findings, head, branches, first) }
 }
 
-spec fn is_sound_fork(clues: [Clue], open: [Size], head: PrintId?, branches: [Group]) -> Bool {
+spec fn is_sound_fork(clues: [Clue], open: [ClueId], head: PrintId?, branches: [Group]) -> Bool {
   have_their_bearers(clues, branches) and every at in open {
     clues.get(at) is some(clue) and is_dealt_with(clue.findings, at, head, branches)
   }
@@ -68,7 +68,7 @@ spec fn is_sound_fork(clues: [Clue], open: [Size], head: PrintId?, branches: [Gr
 // The same partway through `branches_under`, when the later copies haven't been separated yet.
 spec fn is_in_hand(
   findings: [Finding],
-  at: Size,
+  at: ClueId,
   head: PrintId,
   branches: [Group],
   later: Group,
@@ -90,8 +90,8 @@ spec fn settles_on(clue: Clue, head: PrintId?, prints: [PrintId]) -> Bool {
 }
 
 // `open` has the group's clues that can't be settled on this head.
-spec fn is_left_open(clues: [Clue], group: Group, head: PrintId?, open: [Size]) -> Bool {
-  every at: Size {
+spec fn is_left_open(clues: [Clue], group: Group, head: PrintId?, open: [ClueId]) -> Bool {
+  every at: ClueId {
     open.has(at)
       == (group.open.has(at)
         and clues.get(at) is some(clue)
@@ -108,7 +108,7 @@ proof fn only_bearers_show(clue: Clue) {
   claim any print in clue.bearers { clue.findings.get(print) is some(:copied) }
 }
 
-proof fn lost_head_deals_with_clues(clues: [Clue], group: Group, open: [Size], parts: [Group]) {
+proof fn lost_head_deals_with_clues(clues: [Clue], group: Group, open: [ClueId], parts: [Group]) {
   require has_its_bearers(clues, group.prints, group.open), is_left_open(clues, group, none, open)
   require parts_within(parts, group.prints), have_their_bearers(clues, parts)
   require every at in open { is_open_in(parts, at) }
@@ -121,11 +121,11 @@ proof fn lost_head_deals_with_clues(clues: [Clue], group: Group, open: [Size], p
 
 proof fn round_keeps_clue_in_hand(
   clues: [Clue],
-  at: Size,
+  at: ClueId,
   head: PrintId,
   branches: [Group],
   before: Group,
-  open: [Size],
+  open: [ClueId],
   parts: [Group],
   after: Group,
 ) {
@@ -159,7 +159,7 @@ proof fn round_keeps_clue_in_hand(
 // No clue is left open with the head alone, since each is copied in some other print.
 proof fn last_round_deals_with_clue(
   clues: [Clue],
-  at: Size,
+  at: ClueId,
   head: PrintId,
   branches: [Group],
   later: Group,
@@ -223,7 +223,7 @@ spec fn has_cut(nodes: [Node], findings: [Finding], first: Int, done: Int) -> Bo
 }
 
 // What's known of a clue once the first `done` branches have been grown into `below`.
-spec fn is_followed(findings: [Finding], at: Size, fork: Fork, done: Int, below: [Node]) -> Bool {
+spec fn is_followed(findings: [Finding], at: ClueId, fork: Fork, done: Int, below: [Node]) -> Bool {
   opaque
   0 <= done <= fork.branches.size
     and (if is_open_in(fork.branches[..done], at) { explains(below, findings) })
@@ -246,7 +246,7 @@ spec fn repeats_no_print(fork: Fork) -> Bool {
   }
 }
 
-spec fn explains_all(nodes: [Node], clues: [Clue], open: [Size]) -> Bool {
+spec fn explains_all(nodes: [Node], clues: [Clue], open: [ClueId]) -> Bool {
   every at in open {
     clues.get(at) is some(clue) and explains(nodes, clue.findings)
   }
@@ -288,7 +288,7 @@ proof fn neighbors_change_nothing(
 }
 
 // Any print that shows an open clue is in one of the parts.
-proof fn bearers_are_grouped(clues: [Clue], at: Size, parts: [Group]) {
+proof fn bearers_are_grouped(clues: [Clue], at: ClueId, parts: [Group]) {
   require have_their_bearers(clues, parts), is_open_in(parts, at), at < clues.size
   claim every print: PrintId {
     times_grouped(parts, print) > 0 or allows(clues[at].findings, print, :absent)
@@ -317,7 +317,7 @@ proof fn branch_keeps_cut(
 
 proof fn branch_follows_clue(
   clues: [Clue],
-  at: Size,
+  at: ClueId,
   fork: Fork,
   done: Size,
   below: [Node],
@@ -370,7 +370,7 @@ proof fn cut_is_an_accident(top: Node, below: [Node], findings: [Finding], cut: 
   prove is_accident([top] + below, 0, cut + 1)
 }
 
-proof fn head_completes_clue(clues: [Clue], at: Size, fork: Fork, top: Node, below: [Node]) {
+proof fn head_completes_clue(clues: [Clue], at: ClueId, fork: Fork, top: Node, below: [Node]) {
   require at < clues.size, top.print == fork.head, top.descendants == below.size
 
   spec findings = clues[at].findings

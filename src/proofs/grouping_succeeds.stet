@@ -10,7 +10,7 @@ spec fn is_on_one_side(prints: [PrintId], side: [PrintId]) -> Bool {
   }
 }
 
-spec fn divides_no_clue(clues: [Clue], open: [Size], side: [PrintId]) -> Bool {
+spec fn divides_no_clue(clues: [Clue], open: [ClueId], side: [PrintId]) -> Bool {
   every at in open {
     if clues.get(at) is some(clue) { is_on_one_side(clue.bearers, side) }
   }
@@ -24,7 +24,7 @@ spec fn holds_together(clues: [Clue], group: Group) -> Bool {
   }
 }
 
-spec fn ties_no_more(clues: [Clue], open: [Size], ties: graph.UnionFind) -> Bool {
+spec fn ties_no_more(clues: [Clue], open: [ClueId], ties: graph.UnionFind) -> Bool {
   every side: List<PrintId> {
     if divides_no_clue(clues, open, side) {
       every one: PrintId {
@@ -55,7 +55,7 @@ spec fn are_sets(ties: graph.UnionFind, positions: Map<Int, Size>, parts: [Group
 
 proof fn set_holds_together(
   clues: [Clue],
-  open: [Size],
+  open: [ClueId],
   ties: graph.UnionFind,
   positions: Map<Int, Size>,
   parts: [Group],
@@ -85,7 +85,7 @@ proof fn set_holds_together(
 
 proof fn set_is_on_one_side(
   clues: [Clue],
-  open: [Size],
+  open: [ClueId],
   ties: graph.UnionFind,
   prints: [PrintId],
   side: List<PrintId>,
@@ -117,7 +117,7 @@ spec fn is_knot(clues: [Clue], group: Group) -> Bool {
 }
 
 // Whichever of these clues tie some copies to the head, one of them can be settled there.
-spec fn can_release_copies(clues: [Clue], open: [Size], head: PrintId) -> Bool {
+spec fn can_release_copies(clues: [Clue], open: [ClueId], head: PrintId) -> Bool {
   opaque
   every later: Group {
     if is_knot(clues, later)
@@ -172,7 +172,7 @@ spec fn date(history: History, clues: [Clue], at: Int) -> Int {
   history.date_of(clue.findings) else 0
 }
 
-spec fn oldest_of(history: History, clues: [Clue], open: [Size]) -> Size? {
+spec fn oldest_of(history: History, clues: [Clue], open: [ClueId]) -> ClueId? {
   claim (result is none) == (open.size == 0)
   claim if result is some(oldest) {
     open.has(oldest)
@@ -214,7 +214,7 @@ proof fn oldest_clue_is_everywhere(
   inspection: Inspection,
   clues: [Clue],
   group: Group,
-  oldest: Size,
+  oldest: ClueId,
 ) {
   require gives_clues(history, inspection, clues), is_knot(clues, group), group.open.has(oldest)
 
@@ -304,7 +304,7 @@ proof fn holder_of_oldest_clue_is_head(
   inspection: Inspection,
   clues: [Clue],
   group: Group,
-  oldest: Size,
+  oldest: ClueId,
 ) {
   require gives_clues(history, inspection, clues), is_knot(clues, group), group.open.has(oldest)
 
