@@ -16,7 +16,14 @@ fn range_for(
   // If the parent belongs lower, so does this node.
   unmoved = if family.parent(node) is some(parent) { earlier[parent].most + 1 } else { 0 }
   var most = unmoved
-  for host in maybe_under {
+  for at, host in maybe_under {
+    // The prover can find these by itself, but only by a long search.
+    invariant most >= unmoved
+      and every done in maybe_under[..at] { most >= moved_generation(family, earlier, node, done) }
+
+    invariant most == unmoved
+      or any done in maybe_under[..at] { most == moved_generation(family, earlier, node, done) }
+
     most = max(most, generation_under(family, earlier, node, host))
   }
 
