@@ -279,7 +279,8 @@ fn contradictions_page(study: Study, edit app: App) {
   })
 }
 
-// A small list is done in the first step, so keys that were typed ahead find its suggestions.
+// The first step is taken at once. If that finishes the search, as it does for a list like the
+// sample, keys that were typed ahead find its suggestions. Otherwise a timer takes the other steps.
 fn recheck_page(edit app: App) {
   if app.draft.recheck is none { app.draft.advance_recheck() }
   recheck = app.draft.recheck else panic("it has begun")
