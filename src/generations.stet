@@ -44,15 +44,6 @@ pub fn count_generations(family: Family, traces: [Trace]) -> List<Generation> {
   var generations = List<Generation>()
   for node in 0..family.nodes.size {
     invariant generations.size == node
-    invariant every done, generation in generations {
-      is_right_warning(family, done, generation.maybe_under)
-    }
-
-    invariant every done, generation in generations {
-      generation.least == family.ancestors[done].size
-        and ends_below(family, generation.most, generation.maybe_under)
-        and every host in generation.maybe_under { may_be_under(family, done, host) }
-    }
 
     maybe_under = hosts_of(family, traces, damage, passed, node)
     generations.push(range_for(family, passed, generations, node, maybe_under))

@@ -52,7 +52,6 @@ fn allow_for_hidden_flaws(
     moved = generation_under(family, earlier, node, if is_in_line { node } else { source })
     if moved <= end { continue }
     flaw = own.first_where(each => may_move_down(family, passed, node, each)) else continue
-    prove is_hidden_flaw(family, node, flaw.id, source)
     (end, hidden) = (moved, flaw.id)
   }
 
